@@ -1,0 +1,21 @@
+# Notes
+
+## Open questions about the spec
+- **Is "bands follow the wall inward" a rule that the solver may use?** It's taken as one: every
+  hollow cell outside the innermost band touches a cell of the next band in. Without it, a sample
+  pins at most one rock cell of the wall, so the samples can't be few. In trials on a 13 by 11 grid
+  it took 20 to 30, most of them drilled into the rock along the outline. With it, it took 4 to 10.
+- **Is the solver told which band is the innermost?** The spec gives only its area. The puzzle gives
+  its number too, since often no sample is drilled there.
+
+## Rules that must always hold
+1. Every sample is the exact number of steps to the nearest rock, and the area that I'm told is the
+   true area of the innermost band.
+2. The hollow is one connected piece.
+3. Every puzzle has just one answer, and I can reach it without guessing.
+4. A hint never misleads me: the cell that it names is forced, for the reason that it gives.
+5. While my marks are right and the grid is unfinished, there's always a hint.
+6. I'm told that I've solved the puzzle exactly when every cell is marked correctly.
+
+## Other rules
+- The innermost band may be in several pieces. Its area is their total.
