@@ -1,12 +1,13 @@
 // What the solver is told, and the marks made from it. Nothing here holds the answer.
 import ./grid { Cell, Grid }
+import ./stone { Band, Bands }
 
 pub data Sample { cell: Cell, band: Int }
 
 pub data Puzzle {
   grid: Grid,
-  innermost: Int,  // The number of the innermost band.
-  area: Int,       // How many cells that band covers.
+  innermost: Band,  // The number of the innermost band.
+  area: Int,        // How many cells that band covers.
   samples: List<Sample>,
 }
 
@@ -28,3 +29,17 @@ pub fn Puzzle.open_cells(self, marks: Marks) -> List<Cell> {
 
 // The hollow is just the cells within this many steps of the innermost band.
 pub fn Puzzle.reach(self) -> Int { @innermost - 1 }
+
+// These bands keep every rule of the game, and match every clue.
+pub spec fn is_answer(puzzle: Puzzle, bands: Bands) -> Bool {
+  (every cell, _ in bands { puzzle.grid.has(cell) })
+    and stone.counts_steps_to_rock(bands)
+    and stone.leads_inward(bands, puzzle.innermost)
+    and stone.is_one_piece(bands)
+    and (every sample in puzzle.samples { bands.get(sample.cell) == sample.band })
+    and puzzle.grid.cells().count(cell => bands.get(cell) == puzzle.innermost) == puzzle.area
+}
+
+pub spec fn marks_agree(marks: Marks, bands: Bands) -> Bool {
+  every cell, mark in marks { bands.has(cell) == (mark == :hollow) }
+}

@@ -1,6 +1,8 @@
 // A stone is a puzzle's answer: a hollow in the rock, filled with bands.
 import ./grid { Cell, Grid, distance }
 
+pub type Band = Int where it >= 1
+
 // The band number of each cell of the hollow. Every other cell is rock.
 pub type Bands = Map<Cell, Int>
 
@@ -32,7 +34,7 @@ spec fn hangs_together(cells: [Cell]) -> Bool {
   }
 }
 
-spec fn is_one_piece(bands: Bands) -> Bool {
+pub spec fn is_one_piece(bands: Bands) -> Bool {
   any cells: List<Cell> {
     cells.size > 0
       and hangs_together(cells)
@@ -40,14 +42,14 @@ spec fn is_one_piece(bands: Bands) -> Bool {
   }
 }
 
-pub type Stone { pub readonly grid: Grid, pub readonly innermost: Int, pub readonly bands: Bands }
+pub type Stone { pub readonly grid: Grid, pub readonly innermost: Band, pub readonly bands: Bands }
   claim every cell, _ in @bands { @grid.has(cell) }
   claim counts_steps_to_rock(@bands)
   claim leads_inward(@bands, @innermost)
   claim is_one_piece(@bands)
 
 // Fills a hollow with bands. Returns none if they would break a rule.
-pub fn Stone.fill(grid: Grid, innermost: Int, hollow: Set<Cell>) -> Stone? {
+pub fn Stone.fill(grid: Grid, innermost: Band, hollow: Set<Cell>) -> Stone? {
   if not hollow.all(cell => grid.has(cell)) { return none }
   bands = measure_bands(hollow)
   if not all_lead_inward(bands, innermost) or not is_connected(bands) { return none }
