@@ -1,0 +1,89 @@
+// Grows a stone from a seed, and leaves only the samples that its puzzle needs.
+import random
+import ./deduce
+import ./grid { Cell, Grid, Side }
+import ./puzzle { Puzzle, Sample, is_answer }
+import ./stone { Band, Stone }
+
+pub table StoneSize | width: Side | height: Side | bands: Band {
+  small             | 8           | 8            | 3
+  medium            | 13          | 11           | 4
+  large             | 17          | 16           | 5
+}
+
+// A puzzle and its answer.
+pub type Specimen {
+  pub readonly size: StoneSize,
+  pub readonly seed: u64,
+  pub readonly puzzle: Puzzle,
+  pub readonly stone: Stone,
+}
+  claim is_answer(@puzzle, @stone.bands)
+  claim deduce.has_at_most_one_answer(@puzzle)
+
+pub fn Specimen.new(size: StoneSize, seed: u64) -> Specimen {
+  claim deduce.can_finish(result.puzzle)
+
+  var rng = random.new(seed)
+  stone = grow(size, edit rng)
+  Specimen { size, seed, puzzle: drill(stone, edit rng), stone }
+}
+
+// The hollow starts as the diamond around one innermost cell. It grows by the diamonds around cells
+// nearby, until it takes up about half of the grid or the attempts run out.
+fn grow(size: StoneSize, edit rng: random.Rng) -> Stone {
+  grid = Grid { width: size.width, height: size.height }
+  cell_count = size.width * size.height
+  goal = cell_count * rng.between(45, 58) / 100
+  reach = size.bands - 1
+
+  middle = Cell { column: (size.width - rng.below(2)) / 2, row: (size.height - rng.below(2)) / 2 }
+  var centers: List<Cell> = [middle]
+  var stone = Stone.fill(grid, size.bands, Set.of(middle.diamond(reach)))
+    else panic("every size has room for one diamond")
+  for _ in 0..4 * cell_count {
+    if stone.bands.size >= goal { break }
+    nearby = centers[rng.below(centers.size)].diamond(2)
+    center = nearby[rng.below(nearby.size)]
+    if centers.has(center) { continue }
+
+    hollow = Set.of(stone.bands.keys() + center.diamond(reach))
+    stone = Stone.fill(grid, size.bands, hollow) else continue
+    centers.push(center)
+  }
+
+  stone
+}
+
+// Starts with a sample in every hollow cell, and removes each one that the deductions can spare.
+fn drill(stone: Stone, edit rng: random.Rng) -> Puzzle {
+  claim is_answer(result, stone.bands)
+  claim deduce.can_finish(result)
+  claim deduce.has_at_most_one_answer(result)
+
+  var puzzle = fully_drilled(stone)
+  if not deduce.can_finish(puzzle) { panic("with every sample, only rock is left to mark") }
+
+  // Samples of the innermost band give the most away, so they're the first to go.
+  var order = copy puzzle.samples
+  rng.shuffle(edit order)
+  order.sort_by(sample => sample.band != stone.innermost)
+
+  for spare in order {
+    invariant is_answer(puzzle, stone.bands)
+    invariant deduce.can_finish(puzzle) and deduce.has_at_most_one_answer(puzzle)
+
+    thinner = Puzzle { ..puzzle, samples: puzzle.samples.filter(sample => sample != spare) }
+    if deduce.can_finish(thinner) { puzzle = thinner }
+  }
+
+  puzzle
+}
+
+fn fully_drilled(stone: Stone) -> Puzzle {
+  claim is_answer(result, stone.bands)
+
+  samples =
+    stone.grid.cells().filter_map(cell => stone.bands.get(cell).map(band => Sample { cell, band }))
+  Puzzle { grid: stone.grid, innermost: stone.innermost, area: stone.innermost_area(), samples }
+}

@@ -1,0 +1,63 @@
+test "a seed always gives the same puzzle, and seeds differ" {
+  expect Specimen(:small, 7).puzzle == Specimen(:small, 7).puzzle
+  expect Specimen(:small, 7).puzzle != Specimen(:small, 8).puzzle
+}
+
+test "a puzzle has a sizable hollow and few samples, and needs every one" {
+  specimen = Specimen(each(StoneSize.all), u64(each(0..3)))
+  puzzle = specimen.puzzle
+  cell_count = puzzle.grid.cells().size
+  expect specimen.stone.bands.size >= cell_count * 2 / 5
+  expect puzzle.samples.size <= cell_count / 6
+  for spare in puzzle.samples {
+    expect not deduce.can_finish(Puzzle {
+      ..puzzle,
+      samples: puzzle.samples.filter(sample => sample != spare),
+    })
+  }
+}
+
+// A model of the small size, which shares nothing with the program. A set of cells is 64 bits, with
+// a byte for each row.
+fn shifts(cells: u64) -> [u64; 4] {
+  [(cells & 0x7f7f7f7f7f7f7f7f) << 1, (cells & 0xfefefefefefefefe) >> 1, cells <<% 8, cells >> 8]
+}
+
+fn widened(cells: u64) -> u64 {
+  [a, b, c, d] = shifts(cells)
+  cells | a | b | c | d
+}
+
+fn peeled(cells: u64) -> u64 {
+  [a, b, c, d] = shifts(cells)
+  cells & a & b & c & d
+}
+
+fn bit_of(cell: Cell) -> u64 { u64(1) << (cell.row * 8 + cell.column) }
+
+// Band 3 lies in the middle 4 by 4 cells, and the hollow is what's within two steps of it.
+fn every_answer(puzzle: Puzzle) -> List<u64> {
+  var answers = List<u64>()
+  for choice in 0..65_536 {
+    if u64(choice).count_ones() != puzzle.area { continue }
+    var core: u64 = 0
+    for row in 0..4 { core |= ((u64(choice) >> (4 * row)) & 15) << (18 + 8 * row) }
+    hollow = widened(widened(core))
+    layers = [hollow, peeled(hollow), peeled(peeled(hollow))]
+    if layers[2] != core or peeled(core) != 0 { continue }
+    if puzzle.samples.all(
+      sample => layers.count(layer => (layer & bit_of(sample.cell)) != 0) == sample.band
+    ) {
+      answers.push(hollow)
+    }
+  }
+
+  answers
+}
+
+test "trying every hollow finds the stone, and no other answer" {
+  specimen = Specimen(:small, u64(each(0..100)))
+  var hollow: u64 = 0
+  for cell, _ in specimen.stone.bands { hollow |= bit_of(cell) }
+  expect every_answer(specimen.puzzle) == [hollow]
+}
