@@ -23,6 +23,10 @@ pub fn Puzzle.first_marks(self) -> Marks {
   marks
 }
 
+pub fn Puzzle.band_sampled_at(self, cell: Cell) -> Int? {
+  @samples.first_where(sample => sample.cell == cell)?.band
+}
+
 pub fn Puzzle.open_cells(self, marks: Marks) -> List<Cell> {
   @grid.cells().filter(cell => not marks.has(cell))
 }
