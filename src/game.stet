@@ -1,0 +1,53 @@
+// A puzzle in play: the solver's marks, and how they compare with the stone.
+import ./generate { Specimen }
+import ./grid { Cell }
+import ./puzzle { Mark, Marks, Puzzle }
+
+pub type Game {
+  pub readonly specimen: Specimen,
+  pub readonly marks: Marks,
+  earlier_marks: List<Marks> = [],
+}
+
+pub fn Game.new(take specimen: Specimen) -> Game {
+  Game { marks: specimen.puzzle.first_marks(), specimen }
+}
+
+pub fn Game.puzzle(self) -> read Puzzle { @specimen.puzzle }
+
+// Marks the cells, or clears them if the mark is none, and says whether that changed any. It passes
+// over samples and cells beyond the edge, so that a rectangle or a diamond may cover them.
+pub fn Game.mark(edit self, cells: [Cell], mark: Mark?) -> Bool {
+  before = @marks
+  for cell in cells {
+    if not @puzzle().grid.has(cell) or @puzzle().band_sampled_at(cell) is not none { continue }
+    if mark is some(made) { @marks[cell] = made } else { _ = @marks.swap_remove(cell) }
+  }
+
+  if @marks == before { return false }
+  @earlier_marks.push(before)
+  true
+}
+
+// Returns false if there's nothing to undo.
+pub fn Game.undo(edit self) -> Bool {
+  @marks = @earlier_marks.pop() else return false
+  true
+}
+
+pub fn Game.wrong_cells(self) -> List<Cell> {
+  @puzzle().grid
+    .cells()
+    .filter(
+      cell => @marks.get(cell) is some(mark)
+        and @specimen.stone.bands.has(cell) != (mark == :hollow)
+    )
+}
+
+pub fn Game.is_solved(self) -> Bool {
+  claim result == every cell in @specimen.puzzle.grid.cells() {
+    @marks.get(cell) == if @specimen.stone.bands.has(cell) { Mark.hollow } else { Mark.rock }
+  }
+
+  @puzzle().open_cells(@marks).is_empty() and @wrong_cells().is_empty()
+}
