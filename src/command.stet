@@ -1,0 +1,93 @@
+// Reads the lines that the solver types.
+import printf
+import ./generate { StoneSize }
+import ./grid { Cell, Grid, rectangle }
+import ./puzzle { Mark }
+
+pub type Command =
+  | mark(List<Cell>, Mark?)
+  | new(StoneSize?, u64?)
+  | undo
+  | check
+  | show
+  | rules
+  | help
+  | quit
+
+pub data BadCommand { message: Text }
+
+pub const help = """
+  hollow CELLS       (h) mark cells as hollow, shown as o
+  rock CELLS         (r) mark cells as rock, shown as #
+  clear CELLS        (c) remove their marks
+  undo               (u) take back the last change
+  check              count the wrong marks
+  show               print the grid again
+  new [SIZE] [SEED]  cut another stone: small, medium or large
+  rules              print the rules
+  quit               (q) leave
+
+  CELLS is any number of these:
+    c4     one cell
+    a1-c2  the rectangle with those corners
+    d5+2   the diamond of cells within 2 steps of D5
+    rest   every cell that has no mark yet
+  """
+
+// The word "rest" stands for the open cells.
+pub fn parse(line: Str, grid: Grid, open: [Cell]) -> Command {
+  plain = line.lower_ascii().replace(",", " ")
+  words = plain.words().list()
+  match words {
+    ["hollow" | "h", ..] => :mark(parse_cells(words[1..], grid, open), :hollow)
+    ["rock" | "r", ..] => :mark(parse_cells(words[1..], grid, open), :rock)
+    ["clear" | "c", ..] => :mark(parse_cells(words[1..], grid, open), none)
+    ["new", ..] => parse_new(words[1..])
+    ["undo" | "u"] => :undo
+    ["check"] => :check
+    ["show"] | [] => :show
+    ["rules"] => :rules
+    ["help" | "?"] => :help
+    ["quit" | "q" | "exit"] => :quit
+    else => fail BadCommand { message: "That isn't a command. Type help for the list." }
+  }
+}
+
+fn parse_cells(words: [Str], grid: Grid, open: [Cell]) -> List<Cell> {
+  if words.is_empty() { fail BadCommand { message: "Which cells? {cell_advice}" } }
+  var cells = List<Cell>()
+  for word in words {
+    cells += cells_named(word, grid, open) else fail BadCommand {
+      message: "I can't find {printf.replace_control_chars(word)} on this grid. {cell_advice}",
+    }
+  }
+
+  cells
+}
+
+const cell_advice = "Name them like c4, a1-c2, d5+2 or rest."
+
+fn cells_named(word: Str, grid: Grid, open: [Cell]) -> List<Cell>? {
+  if word == "rest" { return open }
+  if word.cut('-') is (from, some(to)) {
+    return rectangle(try grid.cell_named(from), try grid.cell_named(to))
+  }
+
+  (name, digits) = word.cut('+')
+  center = try grid.cell_named(name)
+  steps = try (digits else "0").to_u64()
+  grid.cells().filter(cell => center.steps_to(cell) <= steps)
+}
+
+fn parse_new(words: [Str]) -> Command {
+  match words {
+    [] => :new(none, none)
+    [word] if StoneSize.from_name(word) is some(size) => :new(size, none)
+    [word] if word.to_u64() is some(seed) => :new(none, seed)
+    [first, second] if StoneSize.from_name(first) is some(size) and second.to_u64() is some(seed) =>
+      :new(size, seed)
+    else => fail BadCommand {
+      message: "Give new a size (small, medium or large), a seed, or both, as in: new medium 7",
+    }
+  }
+}

@@ -1,0 +1,41 @@
+fn parsed(line: Str) -> Command {
+  parse(line, Grid { width: 3, height: 2 }, [Cell { column: 2, row: 1 }])
+}
+
+fn marked(line: Str) -> Text {
+  :mark(cells, mark) = parsed(line) else return "not a mark"
+  names = cells.map(cell => cell.name()).join(" ")
+  "{mark?.name else "clear"} {names}"
+}
+
+expect marked("hollow a1") == "hollow A1"
+expect marked("  R  a1,B2 ") == "rock A1 B2"
+expect marked("c b2-a1") == "clear A1 B1 A2 B2"
+expect marked("h a1+1 rest") == "hollow A1 B1 A2 C2"
+expect marked("h a1+18446744073709551615") == "hollow A1 B1 C1 A2 B2 C2"
+expect parsed("") == :show
+expect parsed("new") == :new(none, none)
+expect parsed("new large") == :new(:large, none)
+expect parsed("new 7") == :new(none, 7)
+expect parsed("new medium 7") == :new(:medium, 7)
+
+test "a line with any wrong word is refused whole" {
+  line = each(
+    "dig",
+    "h",
+    "h a1 d1",
+    "h a1-a3",
+    "h a1-",
+    "h a1+",
+    "h a1+-1",
+    "undo 2",
+    "new huge",
+    "new 1 2",
+  )
+  expect parsed(line) fails BadCommand { .. }
+}
+
+test "a word that's quoted back can't drive the terminal" {
+  message = marked("h \u{1b}[2J") catch e { e.message }
+  expect message.starts_with("I can't find") and not message.contains("\u{1b}")
+}
