@@ -1,7 +1,8 @@
 // The command itself, and the only module that reaches the outside world.
 import cli
-import ./board
-import ./generate { Specimen, StoneSize }
+import io
+import ./generate { StoneSize }
+import ./session { Session }
 
 // Inside the Agate: recover the outline of a hollow from a few samples of its bands.
 data Options {
@@ -16,7 +17,14 @@ fn random_seed() -> u64 { u64(Random.below(1_000_000)) }
 
 fn main() -> u8 {
   options = cli.read<Options>("agate") catch e { return cli.report(e) }
-  puzzle = Specimen(options.size, options.seed else random_seed()).puzzle
-  Console.print(board.draw(puzzle, puzzle.first_marks()))
+  var session = Session(options.size, options.seed else random_seed())
+  Console.print("{session.greeting()}\n")
+
+  var input = io.stdin()
+  while input.read_line() is some(line) {
+    reply = session.respond(line.utf8_lossy(), random_seed()) else break
+    Console.print("{reply}\n")
+  }
+
   0
 }

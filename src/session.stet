@@ -1,0 +1,84 @@
+// The conversation with the solver: a line comes in, and a reply goes out.
+import ./board
+import ./command { Command }
+import ./game { Game }
+import ./generate { Specimen, StoneSize }
+import ./grid { Cell }
+import ./puzzle { Mark }
+
+const rules = """
+  INSIDE THE AGATE
+  Agate grew in bands inside a hollow. Mark every cell as rock or hollow.
+  - Each number is a drilled sample, and gives that cell's band: the exact number
+    of steps (up, down, left or right) to the nearest rock.
+  - The hollow is one connected piece. Everything beyond the edge is rock.
+  - The bands follow the wall all the way in: every 1 is one step from a 2, every
+    2 from a 3, and so on up to the innermost band, whose total area is given.
+  """
+
+pub type Session { game: Game }
+
+pub fn Session.new(size: StoneSize, seed: u64) -> Session {
+  Session { game: Game(Specimen(size, seed)) }
+}
+
+pub fn Session.greeting(self) -> Text {
+  "{rules}\n\n{@opening()}\nType a line such as \"hollow d4 e4\" or \"rock a1-b1\", or else help."
+}
+
+// Returns none if the solver has quit. The spare seed is for a new stone that isn't given one.
+pub fn Session.respond(edit self, line: Str, spare_seed: u64) -> Text? {
+  puzzle = @game.puzzle()
+  asked = command.parse(line, puzzle.grid, puzzle.open_cells(@game.marks)) catch e {
+    return e.message
+  }
+
+  match asked {
+    :mark(cells, mark) => @mark(cells, mark)
+    :undo => if @game.undo() { @view() } else { "There's nothing to undo." }
+    :check => @check()
+    :show => @view()
+    :new(size, seed) => @restart(size else @game.specimen.size, seed else spare_seed)
+    :rules => rules
+    :help => command.help
+    :quit => none
+  }
+}
+
+fn Session.mark(edit self, cells: [Cell], mark: Mark?) -> Text {
+  if @game.mark(cells, mark) { return @view() }
+  has_sample = cells.any(cell => @game.puzzle().band_sampled_at(cell) is not none)
+  if has_sample and mark != :hollow {
+    "Nothing changed. A sample is always hollow."
+  } else {
+    "Nothing changed."
+  }
+}
+
+fn Session.check(self) -> Text {
+  match @game.wrong_cells().size {
+    0 => "No marks are wrong."
+    count => "{count.with_noun("mark is", "marks are")} wrong."
+  }
+}
+
+fn Session.restart(edit self, size: StoneSize, seed: u64) -> Text {
+  @game = Game(Specimen(size, seed))
+  @opening()
+}
+
+fn Session.opening(self) -> Text {
+  "A {@game.specimen.size.name} stone, from seed {@game.specimen.seed}.\n{@view()}"
+}
+
+fn Session.view(self) -> Text { board.draw(@game.puzzle(), @game.marks) + @verdict() }
+
+fn Session.verdict(self) -> Text {
+  if @game.is_solved() {
+    "\n\nSolved! Type new for another stone, or quit."
+  } else if @game.puzzle().open_cells(@game.marks).is_empty() {
+    "\nEvery cell is marked, but that isn't the hollow. Try check or undo."
+  } else {
+    ""
+  }
+}
