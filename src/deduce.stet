@@ -12,7 +12,6 @@ pub type Reason =
   | area_complete          // Rock, as the whole innermost band is found, with the hollow around it.
   | last_wall(Sample)      // Rock, being the only place left for this band's nearest rock.
   | on_way_inward(Sample)  // Hollow, being in reach of every spot that the sample could lead to.
-  | out_of_reach           // Rock, being in reach of no spot.
   | area_needs_room        // Hollow, as rock there would leave too few spots.
 
 // Each of the cells is forced by itself, for the same reason.
@@ -32,7 +31,6 @@ pub fn next(puzzle: Puzzle, marks: Marks) -> Deduction? {
   area_complete(puzzle, open, found)
     else last_wall(puzzle, marks, found)
     else on_way_inward(puzzle, open, spots)
-    else out_of_reach(puzzle, open, spots)
     else area_needs_room(puzzle, open, spots)
 }
 
@@ -167,20 +165,6 @@ fn on_way_inward(puzzle: Puzzle, open: [Cell], spots: [Cell]) -> Deduction? {
   }
 
   none
-}
-
-fn out_of_reach(puzzle: Puzzle, open: [Cell], spots: [Cell]) -> Deduction? {
-  claim every bands: Bands {
-    if is_answer(puzzle, bands) and covers_innermost(puzzle, spots, bands) {
-      holds_in(result, bands)
-    }
-  } by {
-    hollow_leads_to_a_spot(puzzle, spots, bands)
-  }
-
-  cells = open.filter(cell => spots.all(spot => spot.steps_to(cell) > puzzle.reach()))
-  if cells.is_empty() { return none }
-  Deduction { cells, mark: :rock, reason: :out_of_reach }
 }
 
 fn area_needs_room(puzzle: Puzzle, open: [Cell], spots: [Cell]) -> Deduction? {

@@ -28,10 +28,6 @@ test "cells around every spot that a sample could lead to are hollow" {
   expect deduced(2, 1, ". 1 . .\n. . . .\n. . . .") == "on_way_inward: hollow A2 B2 C2 B3"
 }
 
-test "cells out of reach of every spot are rock" {
-  expect deduced(2, 1, ". . . .\n. . . .\n. . . .") == "out_of_reach: rock A1 D1 A3 D3"
-}
-
 test "a cell is hollow if rock there would leave no room for the area" {
   expect deduced(2, 1, "# . . #\n. . . .\n# . . #") == "area_needs_room: hollow B2 C2"
 }
