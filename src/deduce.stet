@@ -67,13 +67,13 @@ fn is_spot(puzzle: Puzzle, marks: Marks, cell: Cell) -> Bool {
 }
 
 // A cell is known to be in the innermost band once everything in its reach is marked hollow.
-pub fn is_found(puzzle: Puzzle, marks: Marks, cell: Cell) -> Bool {
+fn is_found(puzzle: Puzzle, marks: Marks, cell: Cell) -> Bool {
   claim result == is_surrounded(puzzle, marks, cell)
 
   cell.diamond(puzzle.reach()).all(near => marks.get(near) == :hollow)
 }
 
-fn found_among(puzzle: Puzzle, marks: Marks, spots: [Cell]) -> List<Cell> {
+pub fn found_among(puzzle: Puzzle, marks: Marks, spots: [Cell]) -> List<Cell> {
   claim every bands: Bands {
     if fits(puzzle, marks, bands) and covers_innermost(puzzle, spots, bands) {
       found_rightly(puzzle, marks, result, bands)

@@ -1,0 +1,94 @@
+// Puts a deduction into words, for one of the cells that it forces.
+import ./deduce { Deduction }
+import ./grid { Cell }
+import ./puzzle { Mark, Marks, Puzzle, Sample }
+import ./stone { Bands }
+
+// The board stars the spots that the explanation speaks of.
+pub data Hint { cell: Cell, mark: Mark, explanation: Text, starred: List<Cell> }
+
+// A hint is worked out from the clues and the marks alone. It never sees the stone.
+pub fn find(puzzle: Puzzle, marks: Marks) -> Hint? {
+  claim every bands: Bands {
+    if result is some(hint) and deduce.fits(puzzle, marks, bands) {
+      bands.has(hint.cell) == (hint.mark == :hollow)
+    }
+  }
+
+  deduction = try deduce.next(puzzle, marks)
+  starred = spots_behind(puzzle, marks, deduction)
+  explanation = explain(puzzle, deduction, starred)
+  Hint { cell: deduction.cells[0], mark: deduction.mark, explanation, starred }
+}
+
+pub fn explain_spots(puzzle: Puzzle) -> Text {
+  "Bands rise by at most one a step, so band {puzzle.innermost} is at least {steps(puzzle.innermost)} "
+    + "from any rock, {puzzle.reach()} from a sample of 1, and so on."
+}
+
+fn spots_behind(puzzle: Puzzle, marks: Marks, deduction: Deduction) -> List<Cell> {
+  match deduction.reason {
+    :near_sample(_) | :last_wall(_) => []
+    :area_complete => deduce.found_among(puzzle, marks, deduce.find_spots(puzzle, marks))
+    :on_way_inward(sample) =>
+      deduce.spots_inward_of(puzzle, deduce.find_spots(puzzle, marks), sample)
+    :area_needs_room => deduce.find_spots(puzzle, marks)
+  }
+}
+
+fn explain(puzzle: Puzzle, deduction: Deduction, spots: [Cell]) -> Text {
+  cell = deduction.cells[0]
+  why = match deduction.reason {
+    :near_sample(sample) => near_sample(cell, sample)
+    :area_complete => area_complete(puzzle, cell)
+    :last_wall(sample) => last_wall(puzzle, cell, sample)
+    :on_way_inward(sample) => on_way_inward(puzzle, cell, sample, spots)
+    :area_needs_room => area_needs_room(puzzle, cell, spots)
+  }
+
+  var text = "{cell.name()} is {deduction.mark.name}. {why}"
+  others = deduction.cells.size - 1
+  if others > 0 {
+    text += " The same goes for {others.with_noun("more cell", "more cells")}."
+  }
+
+  text
+}
+
+fn near_sample(cell: Cell, sample: Sample) -> Text {
+  "The nearest rock to {described(sample)} is {steps(sample.band)} away, and {cell.name()} is "
+    + "only {steps(sample.cell.steps_to(cell))} away."
+}
+
+fn area_complete(puzzle: Puzzle, cell: Cell) -> Text {
+  "Each starred cell has only hollow within {steps(puzzle.reach())}, so it's in band "
+    + "{puzzle.innermost}, and they make up its whole area of {puzzle.area}. Every hollow cell leads in "
+    + "to that band within {steps(puzzle.reach())}, and {cell.name()} is too far from it."
+}
+
+fn last_wall(puzzle: Puzzle, cell: Cell, sample: Sample) -> Text {
+  source = if puzzle.samples.has(sample) {
+    "The {sample.band} at {sample.cell.name()}"
+  } else {
+    "{sample.cell.name()} has only hollow within {steps(puzzle.reach())}, and no band is deeper than {sample.band}, so it"
+  }
+
+  "{source} needs rock exactly {steps(sample.band)} away. Every cell at that distance but {cell.name()} is hollow."
+}
+
+fn on_way_inward(puzzle: Puzzle, cell: Cell, sample: Sample, ends: [Cell]) -> Text {
+  choices = ends.map(end => end.name()).join(" or ")
+  end = if ends.size == 1 { "it" } else { "whichever it is" }
+  "Going inward from {described(sample)}, you reach band {puzzle.innermost} in exactly "
+    + "{steps(puzzle.innermost - sample.band)}. {explain_spots(puzzle)} That leaves only {choices} (*). "
+    + "Everything within {steps(puzzle.reach())} of {end} is hollow, and that takes in {cell.name()}."
+}
+
+fn area_needs_room(puzzle: Puzzle, cell: Cell, spots: [Cell]) -> Text {
+  left = deduce.spots_left_by_rock(puzzle, spots, cell)
+  "{explain_spots(puzzle)} That leaves {spots.size.with_noun("spot", "spots")} (*) for it. Rock at "
+    + "{cell.name()} would cut them to {left}, too few for its area of {puzzle.area}."
+}
+
+fn described(sample: Sample) -> Text { "the {sample.band} at {sample.cell.name()}" }
+fn steps(count: Int) -> Text { count.with_noun("step", "steps") }
