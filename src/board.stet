@@ -2,14 +2,20 @@
 import ./grid { Cell, column_letter }
 import ./puzzle { Marks, Puzzle }
 
-pub fn draw(puzzle: Puzzle, marks: Marks) -> Text {
+pub data Highlights { pointed: Cell? = none, starred: List<Cell> = [] }
+
+pub fn draw(puzzle: Puzzle, marks: Marks, highlights: Highlights = Highlights {}) -> Text {
   var letters = "  "
   for column in 0..puzzle.grid.width { letters += "  {column_letter(column)}" }
 
   var lines: List<Text> = [letters]
   for row in 0..puzzle.grid.height {
     var line = "{row + 1} ".pad_start(3)
-    for column in 0..puzzle.grid.width { line += " {symbol(puzzle, marks, Cell { column, row })} " }
+    for column in 0..puzzle.grid.width {
+      cell = Cell { column, row }
+      line += highlights.frame(cell, symbol(puzzle, marks, cell))
+    }
+
     lines.push(line.trim_end())
   }
 
@@ -17,6 +23,11 @@ pub fn draw(puzzle: Puzzle, marks: Marks) -> Text {
   left = puzzle.open_cells(marks).size
   lines.push("Band {puzzle.innermost} is the innermost, and covers {area}. {left} left to mark.")
   lines.join("\n")
+}
+
+fn Highlights.frame(self, cell: Cell, inside: Str) -> Text {
+  (left, right) = if @pointed == cell { (">", "<") } else { (" ", " ") }
+  if @starred.has(cell) { "{left}{inside}*" } else { "{left}{inside}{right}" }
 }
 
 fn symbol(puzzle: Puzzle, marks: Marks, cell: Cell) -> Text {

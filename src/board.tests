@@ -10,3 +10,12 @@ test "the board shows samples, marks and the area" {
     Band 2 is the innermost, and covers 1 cell. 6 left to mark.
     """
 }
+
+test "highlights keep the columns in line" {
+  highlights = Highlights {
+    pointed: Cell { column: 0, row: 0 },
+    starred: [Cell { column: 1, row: 0 }],
+  }
+
+  expect draw(puzzle_of(1, 1, "o . ."), marks_of("o . ."), highlights).lines()[1] == " 1 >o< .* ."
+}

@@ -8,6 +8,8 @@ pub type Command =
   | mark(List<Cell>, Mark?)
   | new(StoneSize?, u64?)
   | undo
+  | hint
+  | spots
   | check
   | show
   | rules
@@ -21,6 +23,8 @@ pub const help = """
   rock CELLS         (r) mark cells as rock, shown as #
   clear CELLS        (c) remove their marks
   undo               (u) take back the last change
+  hint               explain one forced cell, and mark it
+  spots              star the cells where the innermost band could still lie
   check              count the wrong marks
   show               print the grid again
   new [SIZE] [SEED]  cut another stone: small, medium or large
@@ -44,6 +48,8 @@ pub fn parse(line: Str, grid: Grid, open: [Cell]) -> Command {
     ["clear" | "c", ..] => :mark(parse_cells(words[1..], grid, open), none)
     ["new", ..] => parse_new(words[1..])
     ["undo" | "u"] => :undo
+    ["hint"] => :hint
+    ["spots"] => :spots
     ["check"] => :check
     ["show"] | [] => :show
     ["rules"] => :rules

@@ -1,7 +1,8 @@
 // A puzzle in play: the solver's marks, and how they compare with the stone.
 import ./generate { Specimen }
 import ./grid { Cell }
-import ./puzzle { Mark, Marks, Puzzle }
+import ./hint { Hint }
+import ./puzzle { Mark, Marks, Puzzle, marks_agree }
 
 pub type Game {
   pub readonly specimen: Specimen,
@@ -27,6 +28,30 @@ pub fn Game.mark(edit self, cells: [Cell], mark: Mark?) -> Bool {
   if @marks == before { return false }
   @earlier_marks.push(before)
   true
+}
+
+// Clears any wrong marks, since a hint can't build on them, and then marks one forced cell. Returns
+// none if the puzzle is already solved.
+pub fn Game.take_hint(edit self) -> Hint? {
+  claim if result is some(given) {
+    @specimen.stone.bands.has(given.cell) == (given.mark == :hollow)
+  }
+
+  if @is_solved() { return none }
+  var marks = @right_marks()
+  next =
+    hint.find(@specimen.puzzle, marks) else panic("more right marks never stall the deductions")
+  marks[next.cell] = next.mark
+  @earlier_marks.push(replace(edit @marks, marks))
+  next
+}
+
+fn Game.right_marks(self) -> Marks {
+  claim marks_agree(result, @specimen.stone.bands)
+
+  var marks = @marks
+  marks.retain((cell, mark) => @specimen.stone.bands.has(cell) == (mark == :hollow))
+  marks
 }
 
 // Returns false if there's nothing to undo.

@@ -1,9 +1,12 @@
 // The conversation with the solver: a line comes in, and a reply goes out.
-import ./board
+import unicode/wrapping
+import ./board { Highlights }
 import ./command { Command }
+import ./deduce
 import ./game { Game }
 import ./generate { Specimen, StoneSize }
 import ./grid { Cell }
+import ./hint
 import ./puzzle { Mark }
 
 const rules = """
@@ -23,7 +26,7 @@ pub fn Session.new(size: StoneSize, seed: u64) -> Session {
 }
 
 pub fn Session.greeting(self) -> Text {
-  "{rules}\n\n{@opening()}\nType a line such as \"hollow d4 e4\" or \"rock a1-b1\", or else help."
+  "{rules}\n\n{@opening()}\nType a line such as \"hollow d4 e4\" or \"rock a1-b1\", or else hint or help."
 }
 
 // Returns none if the solver has quit. The spare seed is for a new stone that isn't given one.
@@ -36,6 +39,8 @@ pub fn Session.respond(edit self, line: Str, spare_seed: u64) -> Text? {
   match asked {
     :mark(cells, mark) => @mark(cells, mark)
     :undo => if @game.undo() { @view() } else { "There's nothing to undo." }
+    :hint => @hint()
+    :spots => @spots()
     :check => @check()
     :show => @view()
     :new(size, seed) => @restart(size else @game.specimen.size, seed else spare_seed)
@@ -55,6 +60,28 @@ fn Session.mark(edit self, cells: [Cell], mark: Mark?) -> Text {
   }
 }
 
+fn Session.hint(edit self) -> Text {
+  wrong = @game.wrong_cells()
+  given = @game.take_hint() else return "This stone is solved. Type new for another."
+  var text = ""
+  if not wrong.is_empty() {
+    names = wrong.map(cell => cell.name()).join(", ")
+    text =
+      paragraph("First I've cleared {wrong.size.with_noun("wrong mark", "wrong marks")}: {names}.")
+  }
+
+  text
+    + paragraph(given.explanation)
+    + @view(Highlights { pointed: given.cell, starred: given.starred })
+}
+
+fn Session.spots(self) -> Text {
+  spots = deduce.find_spots(@game.puzzle(), @game.marks)
+  count = spots.size.with_noun("spot", "spots")
+  paragraph("{hint.explain_spots(@game.puzzle())} With your marks, that leaves {count} (*) for it.")
+    + @view(Highlights { starred: spots })
+}
+
 fn Session.check(self) -> Text {
   match @game.wrong_cells().size {
     0 => "No marks are wrong."
@@ -71,14 +98,20 @@ fn Session.opening(self) -> Text {
   "A {@game.specimen.size.name} stone, from seed {@game.specimen.seed}.\n{@view()}"
 }
 
-fn Session.view(self) -> Text { board.draw(@game.puzzle(), @game.marks) + @verdict() }
+fn Session.view(self, highlights: Highlights = Highlights {}) -> Text {
+  board.draw(@game.puzzle(), @game.marks, highlights) + @verdict()
+}
 
 fn Session.verdict(self) -> Text {
   if @game.is_solved() {
     "\n\nSolved! Type new for another stone, or quit."
   } else if @game.puzzle().open_cells(@game.marks).is_empty() {
-    "\nEvery cell is marked, but that isn't the hollow. Try check or undo."
+    "\nEvery cell is marked, but that isn't the hollow. Try check, undo or hint."
   } else {
     ""
   }
+}
+
+fn paragraph(text: Str) -> Text {
+  wrapping.at_spaces(text, 79.0, word => F64(word.size)).join("\n") + "\n"
 }

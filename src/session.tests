@@ -39,3 +39,28 @@ test "no line breaks the session" (lines: List<Text>) {
     expect not session.say("rock {line}").is_empty()
   }
 }
+
+test "each hint marks one cell, until the stone is solved" {
+  var session = Session(:small, 1)
+  for left in reverse 0..57 {
+    reply = session.say("hint")
+    expect reply.contains(". {left} left to mark.") and reply.count(">") == 1
+    expect reply.contains("Solved!") == (left == 0)
+  }
+
+  expect session.say("hint") == "This stone is solved. Type new for another."
+}
+
+test "a hint clears wrong marks first, and undo brings them back" {
+  var session = Session(:small, 1), untouched = Session(:small, 1)
+  before = session.say("hollow a1 h8")
+  expect session.say("hint") == "First I've cleared 2 wrong marks: A1, H8.\n{untouched.say("hint")}"
+  expect session.say("undo") == before
+}
+
+test "spots follow the solver's marks, even wrong ones" {
+  var session = Session(:small, 1)
+  expect session.say("spots").contains(" 5  .  .  .* .* .* .* .  1")
+  _ = session.say("rock rest")
+  expect session.say("spots").count("*") == 1  // Only the explanation has a star.
+}
