@@ -77,11 +77,10 @@ fn last_wall(puzzle: Puzzle, cell: Cell, sample: Sample) -> Text {
 }
 
 fn on_way_inward(puzzle: Puzzle, cell: Cell, sample: Sample, ends: [Cell]) -> Text {
-  choices = ends.map(end => end.name()).join(" or ")
-  end = if ends.size == 1 { "it" } else { "whichever it is" }
+  them = if ends.size == 1 { "it" } else { "each of them" }
   "Going inward from {described(sample)}, you reach band {puzzle.innermost} in exactly "
-    + "{steps(puzzle.innermost - sample.band)}. {explain_spots(puzzle)} That leaves only {choices} (*). "
-    + "Everything within {steps(puzzle.reach())} of {end} is hollow, and that takes in {cell.name()}."
+    + "{steps(puzzle.innermost - sample.band)}. {explain_spots(puzzle)} That leaves only "
+    + "{one_of(ends)} (*), and {cell.name()} is too near {them} to be rock."
 }
 
 fn area_needs_room(puzzle: Puzzle, cell: Cell, spots: [Cell]) -> Text {
@@ -92,3 +91,9 @@ fn area_needs_room(puzzle: Puzzle, cell: Cell, spots: [Cell]) -> Text {
 
 fn described(sample: Sample) -> Text { "the {sample.band} at {sample.cell.name()}" }
 fn steps(count: Int) -> Text { count.with_noun("step", "steps") }
+
+fn one_of(cells: [Cell]) -> Text {
+  names = cells.map(cell => cell.name())
+  last = names.size - 1
+  if last == 0 { names[0] } else { "{names[..last].join(", ")} or {names[last]}" }
+}

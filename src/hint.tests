@@ -28,12 +28,14 @@ expect explained(2, 9, "# o o o #\no o o o o\no o o o o\no o o o o\n# o . o #")
 
 expect explained(2, 1, ". 1 . .\n. . . .\n. . . .")
   == "A2 is hollow. Going inward from the 1 at B1, you reach band 2 in exactly 1 step. {spot_rule} "
-    + "That leaves only B2 (*). Everything within 1 step of it is hollow, and that takes in A2. "
+    + "That leaves only B2 (*), and A2 is too near it to be rock. "
     + "The same goes for 3 more cells."
 
 expect explained(2, 1, "# . . #\n. . . .\n# . . #")
   == "B2 is hollow. {spot_rule} That leaves 2 spots (*) for it. Rock at B2 would cut them to 0, "
     + "too few for its area of 1. The same goes for 1 more cell."
+
+expect one_of(Cell { column: 1, row: 1 }.diamond(1)) == "B1, A2, B2, C2 or B3"
 
 test "hints finish the grid, whichever right marks the solver made first" {
   seed = u64(each(0..5))
