@@ -1,0 +1,19 @@
+import ./generate { Specimen, StoneSize }
+
+test "the middle of each cell shows its true band" {
+  stone = Specimen(each(StoneSize.all), u64(each(0..3))).stone
+  depths = depths_of(stone)
+  for cell in stone.grid.cells() {
+    material = material_at(stone, depths, F64(4 * cell.column) + 5.5, F64(4 * cell.row) + 5.5)
+    match stone.bands.get(cell) {
+      none => expect material is :air | :rind
+      some(band) if band == stone.innermost => expect material == :crystal
+      some(band) => expect material == :inner(band)
+    }
+  }
+}
+
+test "no line leaves a color switched on" {
+  picture = draw_in_color(Specimen(each(StoneSize.all), 1).stone, 1)
+  expect picture.lines().size > 10 and picture.lines().all(line => line.ends_with("\u{1b}[0m"))
+}
