@@ -11,6 +11,7 @@ pub type Command =
   | hint
   | spots
   | check
+  | reveal
   | show
   | rules
   | help
@@ -26,6 +27,7 @@ pub const help = """
   hint               explain one forced cell, and mark it
   spots              star the cells where the innermost band could still lie
   check              count the wrong marks
+  reveal             give up, and see the stone
   show               print the grid again
   new [SIZE] [SEED]  cut another stone: small, medium or large
   rules              print the rules
@@ -51,6 +53,7 @@ pub fn parse(line: Str, grid: Grid, open: [Cell]) -> Command {
     ["hint"] => :hint
     ["spots"] => :spots
     ["check"] => :check
+    ["reveal"] => :reveal
     ["show"] | [] => :show
     ["rules"] => :rules
     ["help" | "?"] => :help

@@ -8,16 +8,28 @@ import ./session { Session }
 data Options {
   size: StoneSize = :small,  // how large a stone to cut
   seed: u64?,                // which stone to cut, or else a random one
+  color: Color = :auto,      // whether to draw the finished stone in color
 }
 
-Options is cli.Cli { size as "--size" }
+type Color = auto | on | off
+
+Options is cli.Cli { size as "--size", color as "--color" }
+
+fn Color.is_wanted(self) -> Bool {
+  match self {
+    :auto =>
+      Terminal.is_terminal(:output) and not (Env.get("NO_COLOR") is some(value) and value != "")
+    :on => true
+    :off => false
+  }
+}
 
 // A random seed is short, so that it's easy to pass on to a friend.
 fn random_seed() -> u64 { u64(Random.below(1_000_000)) }
 
 fn main() -> u8 {
   options = cli.read<Options>("agate") catch e { return cli.report(e) }
-  var session = Session(options.size, options.seed else random_seed())
+  var session = Session(options.size, options.seed else random_seed(), options.color.is_wanted())
   Console.print("{session.greeting()}\n")
 
   var input = io.stdin()

@@ -1,5 +1,5 @@
 // These tests run the real main on a simulated machine.
-import server/scenarios { CommandResult, run_command }
+import server/scenarios { CommandResult, becomes_true, run_command, start_command }
 
 fn with_tool(scene: fn()) { scenarios.run(main, autostart: false, scene) }
 
@@ -28,5 +28,48 @@ test "lines are answered until quit or the end of the input" with scenarios {
     for input in ["check", "check\r\n", "check\nquit\nhelp\n"] {
       expect run_command("--seed 1", input: input) == expected
     }
+  })
+}
+
+const first_slice = """
+                   ::::::
+                 ::::::::::
+               ::::██████::::
+             ::::██████████::::
+           ::::████░░░░░░████::::
+         ::::████░░░░░░░░░░████::::
+       ::::████░░░********░░░████::::
+      ::::████░░░░********░░░░████::::
+      ::::████░░░░********░░░░████::::
+     ::::████░░░░**********░░░░████::::
+   ::::████░░░****************░░░████::::
+  ::::████░░░░****************░░░░████::::
+     ::::████░░░░░░░░░░░░░░░░░░████::::
+       ::::████░░░░░░░░░░░░░░████::::
+         ::::██████████████████::::
+           ::::██████████████::::
+             ::::::::::::::::::
+               ::::::::::::::
+  """
+
+test "a finished puzzle prints as a slice, in color only where that's wanted" with scenarios {
+  with_tool(() => {
+    moves = "hollow d3+2 e3+2 c5+2 d5+2 e5+2 f5+2\nrock rest\n"
+    plain = run_command("--seed 1", input: moves).stdout
+    expect plain.ends_with("{first_slice}\n\nSolved! Type new for another stone, or quit.\n\n")
+    expect not plain.contains("\u{1b}")
+    expect run_command("--seed 1 --color on", input: moves).stdout.contains("\u{1b}[38;5;")
+    expect run_command("--seed 1", input: "reveal").stdout.ends_with("{first_slice}\n\n")
+  })
+}
+
+test "at a terminal, each line is answered as it's typed, in color" with scenarios {
+  with_tool(() => {
+    process = start_command("--seed 1", has_terminal: true)
+    expect becomes_true(1s, () => process.terminal_output().contains("57 left to mark"))
+    process.type_text("reveal\n")
+    expect becomes_true(1s, () => process.terminal_output().contains("\u{1b}[38;5;"))
+    process.type_text("quit\n")
+    expect process.wait_for_exit(1s) == 0
   })
 }

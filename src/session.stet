@@ -8,6 +8,7 @@ import ./generate { Specimen, StoneSize }
 import ./grid { Cell }
 import ./hint
 import ./puzzle { Mark }
+import ./slice
 
 const rules = """
   INSIDE THE AGATE
@@ -19,10 +20,10 @@ const rules = """
     2 from a 3, and so on up to the innermost band, whose total area is given.
   """
 
-pub type Session { game: Game }
+pub type Session { game: Game, in_color: Bool }
 
-pub fn Session.new(size: StoneSize, seed: u64) -> Session {
-  Session { game: Game(Specimen(size, seed)) }
+pub fn Session.new(size: StoneSize, seed: u64, in_color: Bool = false) -> Session {
+  Session { game: Game(Specimen(size, seed)), in_color }
 }
 
 pub fn Session.greeting(self) -> Text {
@@ -42,6 +43,7 @@ pub fn Session.respond(edit self, line: Str, spare_seed: u64) -> Text? {
     :hint => @hint()
     :spots => @spots()
     :check => @check()
+    :reveal => @picture()
     :show => @view()
     :new(size, seed) => @restart(size else @game.specimen.size, seed else spare_seed)
     :rules => rules
@@ -104,12 +106,17 @@ fn Session.view(self, highlights: Highlights = Highlights {}) -> Text {
 
 fn Session.verdict(self) -> Text {
   if @game.is_solved() {
-    "\n\nSolved! Type new for another stone, or quit."
+    "\n\n{@picture()}\n\nSolved! Type new for another stone, or quit."
   } else if @game.puzzle().open_cells(@game.marks).is_empty() {
     "\nEvery cell is marked, but that isn't the hollow. Try check, undo or hint."
   } else {
     ""
   }
+}
+
+fn Session.picture(self) -> Text {
+  stone = @game.specimen.stone
+  if @in_color { slice.draw_in_color(stone, @game.specimen.seed) } else { slice.draw_plain(stone) }
 }
 
 fn paragraph(text: Str) -> Text {
