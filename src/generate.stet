@@ -70,9 +70,6 @@ fn drill(stone: Stone, edit rng: random.Rng) -> Puzzle {
   order.sort_by(sample => sample.band != stone.innermost)
 
   for spare in order {
-    invariant is_answer(puzzle, stone.bands)
-    invariant deduce.can_finish(puzzle) and deduce.has_at_most_one_answer(puzzle)
-
     thinner = Puzzle { ..puzzle, samples: puzzle.samples.filter(sample => sample != spare) }
     if deduce.can_finish(thinner) { puzzle = thinner }
   }

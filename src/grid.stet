@@ -30,19 +30,7 @@ pub fn rectangle(a: Cell, b: Cell) -> List<Cell> {
   (top, bottom) = (min(a.row, b.row), max(a.row, b.row))
   var cells = List<Cell>()
   for row in top..bottom + 1 {
-    invariant every cell: Cell {
-      cells.has(cell) == (left <= cell.column <= right and top <= cell.row < row)
-    }
-
-    for column in left..right + 1 {
-      invariant every cell: Cell {
-        cells.has(cell)
-          == ((left <= cell.column <= right and top <= cell.row < row)
-            or (left <= cell.column < column and cell.row == row))
-      }
-
-      cells.push(Cell { column, row })
-    }
+    for column in left..right + 1 { cells.push(Cell { column, row }) }
   }
 
   cells

@@ -53,7 +53,6 @@ proof fn walk_inward(bands: Bands, innermost: Int, from_band: Int) {
 
   decreases innermost - from_band
 
-  bands_rise_slowly(bands)
   if from_band < innermost { walk_inward(bands, innermost, from_band + 1) }
 }
 

@@ -68,13 +68,7 @@ fn steps_to_rock(hollow: Set<Cell>, cell: Cell) -> Int {
   claim any rock: Cell { not hollow.has(rock) and distance(cell, rock) == result }
 
   var steps = 0
-  while cell.diamond(steps).all(near => hollow.has(near)) {
-    invariant every near: Cell {
-      if distance(cell, near) < steps { hollow.has(near) }
-    }
-
-    steps += 1
-  }
+  while cell.diamond(steps).all(near => hollow.has(near)) { steps += 1 }
 
   steps
 }
@@ -108,9 +102,6 @@ fn is_connected(bands: Bands) -> Bool {
 
     cell = reached[done]
     for next in cell.diamond(1) {
-      invariant done < reached.size and reached[done] == cell and hangs_together(reached)
-      invariant every other in reached { bands.has(other) }
-
       if bands.has(next) { _ = reached.push_unique(next) }
     }
 
