@@ -19,3 +19,12 @@
 
 ## Other rules
 - The innermost band may be in several pieces. Its area is their total.
+- Cells that meet only at a corner aren't connected.
+- Samples are drilled only in the hollow. They start out marked, and marking passes over them.
+- A cell, a rectangle or a diamond replaces the marks that it covers. `rest` replaces none.
+- A line with any word that can't be read changes nothing. A blank line prints the grid again.
+- Wrong marks are accepted silently until the grid is full. `check` counts them. `hint` names and
+  clears them all before it explains its cell, and one `undo` takes all of that back.
+- `reveal` prints the slice, and leaves the marks as they are. A solved grid can still be changed.
+- `new` keeps the size unless it's given one. A size and a seed always give the same puzzle.
+- Nothing is saved. The game ends at `quit` or at the end of the input, with exit code 0.
