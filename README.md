@@ -48,8 +48,8 @@ lie. `help` lists the other commands, such as `undo`, `check`, `reveal` and `new
 - Every sample is the exact number of steps to the nearest rock, and the area is the innermost
   band's true area.
 - Each puzzle has exactly one answer under the three rules above.
-- The cell that a hint marks is forced by the clues and your right marks, and matches the stone,
-  whatever mistakes you had made.
+- The cell that a hint marks is forced: no answer has it otherwise. After a hint, every mark on the
+  grid is right, whatever mistakes you had made.
 - A game counts as solved exactly when every cell has the right mark.
 
 **Checked each time that a stone is made**, by checks that it's proved to have passed: the hollow is

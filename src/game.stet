@@ -37,6 +37,10 @@ pub fn Game.take_hint(edit self) -> Hint? {
     @specimen.stone.bands.has(given.cell) == (given.mark == :hollow)
   }
 
+  claim if result is some(given) {
+    @marks.get(given.cell) == given.mark and marks_agree(@marks, @specimen.stone.bands)
+  }
+
   if @is_solved() { return none }
   var marks = @right_marks()
   next =

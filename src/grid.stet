@@ -18,8 +18,16 @@ pub fn Cell.steps_to(self, other: Cell) -> Int {
   (@column - other.column).abs() + (@row - other.row).abs()
 }
 
+// An area is a count over a list of cells, so that list mustn't name any cell twice.
+pub spec fn has_no_repeats(cells: [Cell]) -> Bool {
+  every later in 0..cells.size {
+    every earlier in 0..later { cells[earlier] != cells[later] }
+  }
+}
+
 // Returns the cells of the rectangle that has these opposite corners, in reading order.
 pub fn rectangle(a: Cell, b: Cell) -> List<Cell> {
+  claim has_no_repeats(result)
   claim every cell: Cell {
     result.has(cell)
       == (min(a.column, b.column) <= cell.column <= max(a.column, b.column)
@@ -30,7 +38,14 @@ pub fn rectangle(a: Cell, b: Cell) -> List<Cell> {
   (top, bottom) = (min(a.row, b.row), max(a.row, b.row))
   var cells = List<Cell>()
   for row in top..bottom + 1 {
-    for column in left..right + 1 { cells.push(Cell { column, row }) }
+    invariant has_no_repeats(cells) and every cell in cells { cell.row < row }
+
+    for column in left..right + 1 {
+      invariant has_no_repeats(cells)
+      invariant every cell in cells { cell.row < row or (cell.row == row and cell.column < column) }
+
+      cells.push(Cell { column, row })
+    }
   }
 
   cells
@@ -48,6 +63,7 @@ pub fn Cell.diamond(self, steps: Int) -> List<Cell> {
 pub fn Grid.has(self, cell: Cell) -> Bool { 0 <= cell.column < @width and 0 <= cell.row < @height }
 
 pub fn Grid.cells(self) -> List<Cell> {
+  claim has_no_repeats(result)
   claim every cell: Cell { result.has(cell) == @has(cell) }
 
   rectangle(Cell { column: 0, row: 0 }, Cell { column: @width - 1, row: @height - 1 })
