@@ -40,12 +40,7 @@ pub fn rectangle(a: Cell, b: Cell) -> List<Cell> {
   for row in top..bottom + 1 {
     invariant has_no_repeats(cells) and every cell in cells { cell.row < row }
 
-    for column in left..right + 1 {
-      invariant has_no_repeats(cells)
-      invariant every cell in cells { cell.row < row or (cell.row == row and cell.column < column) }
-
-      cells.push(Cell { column, row })
-    }
+    for column in left..right + 1 { cells.push(Cell { column, row }) }
   }
 
   cells
