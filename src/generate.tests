@@ -1,6 +1,62 @@
+import ./drawings { puzzle_of }
+
 test "a seed always gives the same puzzle, and seeds differ" {
   expect Specimen(:small, 7).puzzle == Specimen(:small, 7).puzzle
   expect Specimen(:small, 7).puzzle != Specimen(:small, 8).puzzle
+}
+
+// test/seeds.sh pins many more seeds, by their checksums.
+test "the small puzzle of seed 7 never changes" {
+  picture = """
+    . . . . . . . .
+    . . . . . . . .
+    . . 1 . 2 . 1 .
+    . . . . . . . .
+    . 1 . . . . 1 .
+    . . . . . . . .
+    . . . . . 1 . .
+    . . . . . . . .
+    """
+  expect Specimen(:small, 7).puzzle == puzzle_of(3, 8, picture)
+}
+
+test "the medium puzzle of seed 7 never changes" {
+  picture = """
+    . . . . . . . . . . . . .
+    . . . . . . . . . . . . .
+    . . . . 1 . . . . . 1 . .
+    . . . . . . . . . . . . .
+    . . . . . . 3 . . . . . .
+    . . . . . . . . . . . . .
+    . . . 2 . . . . . . . . .
+    . . . . . . . . . . . . .
+    . . . . . . . . . . . . .
+    . . . . . . . . . . . . .
+    . . . . . . 1 . . . . . .
+    """
+  expect Specimen(:medium, 7).puzzle == puzzle_of(4, 14, picture)
+}
+
+test "the large puzzle of seed 7 never changes" {
+  picture = """
+    . . . . . . . . . . . . . . . . .
+    . . . . . . . . . . . . . . . . .
+    . . . . . 2 . . . . 2 . . . . . .
+    . . . . . . . . . . . . . . . . .
+    . 1 . . . . . . . . . . . . . . .
+    . . . . . . . . . . . . . . . . .
+    . . . . . . . . . . . . 3 . . . .
+    . . . . . . . . . . . . . . . . .
+    . . . . . . . . . . . . . . . . .
+    . . . . . . . . . . . . . . . . .
+    . . . . 4 . . . . . . . 2 . . . .
+    . . . . . . . . . . . . . . . . .
+    . . . . . . . . . . . . . . . . .
+    . . . . 2 . . . . . . . . . . . .
+    . . . . . . . . . . . . . . . . .
+    . . . . . . . . . 1 . . . . . . .
+    """
+  expect Specimen(:large, 7).puzzle == puzzle_of(5, 22, picture)
 }
 
 test "a puzzle has a sizable hollow and few samples, and needs every one" {
