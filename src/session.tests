@@ -1,3 +1,5 @@
+import ./screens { read_screen }
+
 fn Session.say(edit self, line: Str) -> Text { @respond(line, 99) else panic("the session ended") }
 
 fn Session.mark_the_hollow(edit self) {
@@ -63,4 +65,14 @@ test "spots follow the solver's marks, even wrong ones" {
   expect session.say("spots").contains(" 5  .  .  .* .* .* .* .  1")
   _ = session.say("rock rest")
   expect session.say("spots").count("*") == 1  // Only the explanation has a star.
+}
+
+test "the solver is shown the stone's own clues" {
+  session = Session(each(StoneSize.all), 1)
+  shown = read_screen(session.greeting()).puzzle
+  stone = session.game.specimen.stone
+  expect shown == session.game.puzzle()
+  expect shown.samples.all(sample => stone.bands.get(sample.cell) == sample.band)
+  expect shown.innermost == stone.bands.values().max()
+  expect shown.area == stone.bands.count((_, band) => band == shown.innermost)
 }
