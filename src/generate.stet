@@ -18,10 +18,17 @@ pub type Specimen {
   pub readonly puzzle: Puzzle,
   pub readonly stone: Stone,
 }
+  claim is_of_size(@stone, @size)
+  claim @puzzle.grid == @stone.grid and @puzzle.innermost == @stone.innermost
   claim is_answer(@puzzle, @stone.bands)
   claim deduce.has_at_most_one_answer(@puzzle)
 
+pub spec fn is_of_size(stone: Stone, size: StoneSize) -> Bool {
+  stone.grid == Grid { width: size.width, height: size.height } and stone.innermost == size.bands
+}
+
 pub fn Specimen.new(size: StoneSize, seed: u64) -> Specimen {
+  claim result.size == size and result.seed == seed
   claim deduce.can_finish(result.puzzle)
 
   var rng = random.new(seed)
@@ -32,6 +39,8 @@ pub fn Specimen.new(size: StoneSize, seed: u64) -> Specimen {
 // The hollow starts as the diamond around one innermost cell. It grows by the diamonds around cells
 // nearby, until it takes up about half of the grid or the attempts run out.
 fn grow(size: StoneSize, edit rng: random.Rng) -> Stone {
+  claim is_of_size(result, size)
+
   grid = Grid { width: size.width, height: size.height }
   cell_count = size.width * size.height
   goal = cell_count * rng.between(45, 58) / 100
@@ -57,6 +66,7 @@ fn grow(size: StoneSize, edit rng: random.Rng) -> Stone {
 
 // Starts with a sample in every hollow cell, and removes each one that the deductions can spare.
 fn drill(stone: Stone, edit rng: random.Rng) -> Puzzle {
+  claim result.grid == stone.grid and result.innermost == stone.innermost
   claim is_answer(result, stone.bands)
   claim deduce.can_finish(result)
   claim deduce.has_at_most_one_answer(result)

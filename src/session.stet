@@ -101,6 +101,11 @@ fn Session.opening(self) -> Text {
 }
 
 fn Session.view(self, highlights: Highlights = Highlights {}) -> Text {
+  // Whatever the size and the seed, the printed grid has the proved clues and the solver's marks.
+  claim any grid: Text {
+    result.starts_with(grid) and board.shows(grid, @game.specimen.puzzle, @game.marks, highlights)
+  }
+
   board.draw(@game.puzzle(), @game.marks, highlights) + @verdict()
 }
 
