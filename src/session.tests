@@ -1,3 +1,5 @@
+import random
+import ./reasons { Wording, expect_true_hint, expect_true_spots }
 import ./screens { read_screen }
 
 fn Session.say(edit self, line: Str) -> Text { @respond(line, 99) else panic("the session ended") }
@@ -75,4 +77,48 @@ test "the solver is shown the stone's own clues" {
   expect shown.samples.all(sample => stone.bands.get(sample.cell) == sample.band)
   expect shown.innermost == stone.bands.values().max()
   expect shown.area == stone.bands.count((_, band) => band == shown.innermost)
+}
+
+// Marks each open cell rightly, by the chance that's given for its kind.
+fn Session.mark_some(edit self, hollow_chance: F64, rock_chance: F64, edit rng: random.Rng) {
+  for cell in @game.puzzle().open_cells(@game.marks) {
+    is_hollow = @game.specimen.stone.bands.has(cell)
+    if rng.chance(if is_hollow { hollow_chance } else { rock_chance }) {
+      _ = @game.mark([cell], if is_hollow { Mark.hollow } else { Mark.rock })
+    }
+  }
+}
+
+// Takes hints until the stone is solved, and returns the wordings that they had.
+fn Session.doubt_every_hint(edit self) -> Set<Wording> {
+  var wordings = Set<Wording>()
+  while not @game.is_solved() {
+    screen = read_screen(@say("hint"))
+    expect screen.puzzle == @game.puzzle() and screen.marks == @game.marks
+    wordings.add(expect_true_hint(screen))
+  }
+
+  wordings
+}
+
+test "all that a hint says and stars is true of the printed grid, in every wording" {
+  // These stones need every kind of deduction, which the last line checks.
+  (size, seed) = each((StoneSize.small, u64(23)), (:medium, 6), (:large, 6))
+  fresh = Session(size, seed)
+  var rng = random.new(1), wordings = Set<Wording>()
+  for (hollow_chance, rock_chance) in [(0.0, 0.0), (0.9, 0.0), (0.5, 0.9)] {
+    var session = copy fresh
+    session.mark_some(hollow_chance, rock_chance, edit rng)
+    expect_true_spots(read_screen(session.say("spots")))
+    wordings.add_all(session.doubt_every_hint())
+  }
+
+  expect Wording.all.filter(wording => not wordings.has(wording)) == []
+}
+
+test "hints are true on any small stone, after any right marks" (seed: u64) {
+  var session = Session(:small, seed), rng = random.new(seed)
+  (hollow_chance, rock_chance) = (rng.float(), rng.float())
+  session.mark_some(hollow_chance, rock_chance, edit rng)
+  _ = session.doubt_every_hint()
 }
