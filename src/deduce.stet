@@ -1,6 +1,6 @@
 // The program's own deductions. Each is one that a person can make from the clues and the marks, so
 // the same ones serve to vet a puzzle and to give hints.
-part soundness
+part progress, soundness
 
 import ./grid { Cell, distance }
 import ./puzzle { Mark, Marks, Puzzle, Sample, is_answer, marks_agree }
@@ -23,6 +23,12 @@ pub fn next(puzzle: Puzzle, marks: Marks) -> Deduction? {
     if fits(puzzle, marks, bands) { holds_in(result, bands) }
   }
 
+  claim if result is some(deduction) {
+    is_justified(puzzle, marks, deduction)
+  } else {
+    is_stalled(puzzle, marks)
+  }
+
   open = puzzle.open_cells(marks)
   if near_sample(puzzle, open) is some(deduction) { return deduction }
 
@@ -37,13 +43,18 @@ pub fn next(puzzle: Puzzle, marks: Marks) -> Deduction? {
 // Says whether the deductions alone mark every cell.
 pub fn can_finish(puzzle: Puzzle) -> Bool {
   claim if result { has_at_most_one_answer(puzzle) }
+  claim if result { never_stalls(puzzle) }
 
   var marks = puzzle.first_marks()
+  proof every_stall_has_the_samples(puzzle, marks)
   while next(puzzle, marks) is some(deduction) {
     invariant every bands: Bands {
       if is_answer(puzzle, bands) { marks_agree(marks, bands) }
     }
 
+    invariant is_in_every_stall(puzzle, marks)
+
+    proof every_stall_has_the_deduced(puzzle, marks, deduction)
     for cell in deduction.cells { marks[cell] = deduction.mark }
   }
 
@@ -51,6 +62,7 @@ pub fn can_finish(puzzle: Puzzle) -> Bool {
 }
 
 pub fn find_spots(puzzle: Puzzle, marks: Marks) -> List<Cell> {
+  claim are_the_spots(puzzle, marks, result)
   claim every bands: Bands {
     if fits(puzzle, marks, bands) { covers_innermost(puzzle, result, bands) }
   } by {
@@ -62,6 +74,8 @@ pub fn find_spots(puzzle: Puzzle, marks: Marks) -> List<Cell> {
 
 // Bands rise by at most one a step, so a spot can't be too near a sample, the rock or the edge.
 fn is_spot(puzzle: Puzzle, marks: Marks, cell: Cell) -> Bool {
+  claim result == could_be_innermost(puzzle, marks, cell)
+
   puzzle.samples.all(sample => sample.band + sample.cell.steps_to(cell) >= puzzle.innermost)
     and cell.diamond(puzzle.reach()).all(near => puzzle.grid.has(near) and marks.get(near) != :rock)
 }
@@ -74,6 +88,14 @@ fn is_found(puzzle: Puzzle, marks: Marks, cell: Cell) -> Bool {
 }
 
 pub fn found_among(puzzle: Puzzle, marks: Marks, spots: [Cell]) -> List<Cell> {
+  claim if are_the_spots(puzzle, marks, spots) { are_the_found(puzzle, marks, result) } by {
+    count_of_filter(
+      puzzle.grid.cells(),
+      cell => could_be_innermost(puzzle, marks, cell),
+      cell => is_surrounded(puzzle, marks, cell),
+    )
+  }
+
   claim every bands: Bands {
     if fits(puzzle, marks, bands) and covers_innermost(puzzle, spots, bands) {
       found_rightly(puzzle, marks, result, bands)
@@ -87,17 +109,31 @@ pub fn found_among(puzzle: Puzzle, marks: Marks, spots: [Cell]) -> List<Cell> {
 
 // Returns the spots where a walk inward from the sample could end.
 pub fn spots_inward_of(puzzle: Puzzle, spots: [Cell], sample: Sample) -> List<Cell> {
+  claim every marks: Marks, end: Cell {
+    if are_the_spots(puzzle, marks, spots) { result.has(end) == is_end(puzzle, marks, sample, end) }
+  }
+
   spots.filter(spot => sample.band + sample.cell.steps_to(spot) == puzzle.innermost)
 }
 
 // Counts the spots that would be left if this cell were rock.
 pub fn spots_left_by_rock(puzzle: Puzzle, spots: [Cell], cell: Cell) -> Int {
+  claim every marks: Marks {
+    if are_the_spots(puzzle, marks, spots) { result == room_without(puzzle, marks, cell) }
+  }
+
   spots.count(spot => spot.steps_to(cell) > puzzle.reach())
 }
 
 fn near_sample(puzzle: Puzzle, open: [Cell]) -> Deduction? {
   claim every bands: Bands {
     if is_answer(puzzle, bands) { holds_in(result, bands) }
+  }
+
+  claim every marks: Marks {
+    if are_the_open(puzzle, marks, open) {
+      misses_nothing(puzzle, marks, result, reason => reason is :near_sample(_))
+    }
   }
 
   for sample in puzzle.samples {
@@ -123,6 +159,10 @@ fn last_wall(puzzle: Puzzle, marks: Marks, found: [Cell]) -> Deduction? {
     }
   }
 
+  claim if are_the_found(puzzle, marks, found) {
+    misses_nothing(puzzle, marks, result, reason => reason is :last_wall(_))
+  }
+
   known = puzzle.samples + found.map(cell => Sample { cell, band: puzzle.innermost })
   for sample in known {
     if last_wall_of(puzzle, marks, sample) is some(cell) {
@@ -142,6 +182,10 @@ fn last_wall_of(puzzle: Puzzle, marks: Marks, sample: Sample) -> Cell? {
     }
   }
 
+  claim every cell: Cell {
+    (result == cell) == (is_open(puzzle, marks, cell) and is_last_wall(marks, sample, cell))
+  }
+
   walls = sample.cell.diamond(sample.band).filter(cell => marks.get(cell) != :hollow)
   [wall] = walls else return none
   if puzzle.grid.has(wall) and not marks.has(wall) { wall } else { none }
@@ -156,9 +200,14 @@ fn on_way_inward(puzzle: Puzzle, open: [Cell], spots: [Cell]) -> Deduction? {
     hollow_leads_to_a_spot(puzzle, spots, bands)
   }
 
+  claim every marks: Marks {
+    if are_the_open(puzzle, marks, open) and are_the_spots(puzzle, marks, spots) {
+      misses_nothing(puzzle, marks, result, reason => reason is :on_way_inward(_))
+    }
+  }
+
   for sample in puzzle.samples {
-    ends = spots_inward_of(puzzle, spots, sample)
-    cells = open.filter(cell => ends.all(end => end.steps_to(cell) <= puzzle.reach()))
+    cells = in_reach_of_all(puzzle, open, spots_inward_of(puzzle, spots, sample))
     if not cells.is_empty() {
       return Deduction { cells, mark: :hollow, reason: :on_way_inward(sample) }
     }
@@ -167,10 +216,25 @@ fn on_way_inward(puzzle: Puzzle, open: [Cell], spots: [Cell]) -> Deduction? {
   none
 }
 
+fn in_reach_of_all(puzzle: Puzzle, cells: [Cell], ends: [Cell]) -> List<Cell> {
+  claim every cell: Cell {
+    result.has(cell)
+      == (cells.has(cell) and every end in ends { distance(end, cell) < puzzle.innermost })
+  }
+
+  cells.filter(cell => ends.all(end => end.steps_to(cell) <= puzzle.reach()))
+}
+
 fn area_needs_room(puzzle: Puzzle, open: [Cell], spots: [Cell]) -> Deduction? {
   claim every bands: Bands {
     if is_answer(puzzle, bands) and covers_innermost(puzzle, spots, bands) {
       holds_in(result, bands)
+    }
+  }
+
+  claim every marks: Marks {
+    if are_the_open(puzzle, marks, open) and are_the_spots(puzzle, marks, spots) {
+      misses_nothing(puzzle, marks, result, reason => reason is :area_needs_room)
     }
   }
 

@@ -33,6 +33,12 @@ pub fn Game.mark(edit self, cells: [Cell], mark: Mark?) -> Bool {
 // Clears any wrong marks, since a hint can't build on them, and then marks one forced cell. Returns
 // none if the puzzle is already solved.
 pub fn Game.take_hint(edit self) -> Hint? {
+  // There's always a hint, and it's for a cell that didn't have its right mark yet.
+  claim (result is none) == (old self).is_solved()
+  claim if result is some(given) {
+    @specimen.puzzle.grid.has(given.cell) and (old @marks).get(given.cell) != given.mark
+  }
+
   claim if result is some(given) {
     @specimen.stone.bands.has(given.cell) == (given.mark == :hollow)
   }
@@ -43,8 +49,12 @@ pub fn Game.take_hint(edit self) -> Hint? {
 
   if @is_solved() { return none }
   var marks = @right_marks()
-  next =
-    hint.find(@specimen.puzzle, marks) else panic("more right marks never stall the deductions")
+  next = hint.find(@specimen.puzzle, marks) else {
+    // This step proves that the panic can't be reached.
+    prove false
+    panic("more right marks never stall the deductions")
+  }
+
   marks[next.cell] = next.mark
   @earlier_marks.push(replace(edit @marks, marks))
   next
@@ -52,6 +62,11 @@ pub fn Game.take_hint(edit self) -> Hint? {
 
 fn Game.right_marks(self) -> Marks {
   claim marks_agree(result, @specimen.stone.bands)
+  claim every cell, mark in @marks {
+    if @specimen.stone.bands.has(cell) == (mark == :hollow) { result.get(cell) == mark }
+  }
+
+  claim every cell, mark in result { @marks.get(cell) == mark }
 
   var marks = @marks
   marks.retain((cell, mark) => @specimen.stone.bands.has(cell) == (mark == :hollow))

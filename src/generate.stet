@@ -22,6 +22,7 @@ pub type Specimen {
   claim @puzzle.grid == @stone.grid and @puzzle.innermost == @stone.innermost
   claim is_answer(@puzzle, @stone.bands)
   claim deduce.has_at_most_one_answer(@puzzle)
+  claim deduce.never_stalls(@puzzle)
 
 pub spec fn is_of_size(stone: Stone, size: StoneSize) -> Bool {
   stone.grid == Grid { width: size.width, height: size.height } and stone.innermost == size.bands
@@ -69,7 +70,7 @@ fn drill(stone: Stone, edit rng: random.Rng) -> Puzzle {
   claim result.grid == stone.grid and result.innermost == stone.innermost
   claim is_answer(result, stone.bands)
   claim deduce.can_finish(result)
-  claim deduce.has_at_most_one_answer(result)
+  claim deduce.has_at_most_one_answer(result) and deduce.never_stalls(result)
 
   var puzzle = fully_drilled(stone)
   if not deduce.can_finish(puzzle) { panic("with every sample, only rock is left to mark") }

@@ -48,6 +48,7 @@ pub fn rectangle(a: Cell, b: Cell) -> List<Cell> {
 
 // Returns the diamond of cells that are at most this many steps away.
 pub fn Cell.diamond(self, steps: Int) -> List<Cell> {
+  claim has_no_repeats(result)
   claim every cell: Cell { result.has(cell) == (distance(self, cell) <= steps) }
 
   top_left = Cell { column: @column - steps, row: @row - steps }

@@ -15,6 +15,12 @@ pub fn find(puzzle: Puzzle, marks: Marks) -> Hint? {
     }
   }
 
+  claim if result is some(hint) {
+    deduce.is_open(puzzle, marks, hint.cell)
+  } else {
+    deduce.is_stalled(puzzle, marks)
+  }
+
   deduction = try deduce.next(puzzle, marks)
   starred = spots_behind(puzzle, marks, deduction)
   explanation = explain(puzzle, deduction, starred)
