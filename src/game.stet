@@ -47,14 +47,21 @@ pub fn Game.take_hint(edit self) -> Hint? {
     @marks.get(given.cell) == given.mark and marks_agree(@marks, @specimen.stone.bands)
   }
 
+  // All that's left to fail in these is overflow, and the numbers of a grid are tiny.
+  claim never panics except [
+    Cell.diamond,
+    Cell.steps_to,
+    grid.rectangle,
+    deduce.is_spot,
+    deduce.spots_inward_of,
+    prelude.Int.abs,
+  ]
+  claim terminates
+
   if @is_solved() { return none }
   var marks = @right_marks()
-  next = hint.find(@specimen.puzzle, marks) else {
-    // This step proves that the panic can't be reached.
-    prove false
-    panic("more right marks never stall the deductions")
-  }
-
+  next =
+    hint.find(@specimen.puzzle, marks) else panic("more right marks never stall the deductions")
   marks[next.cell] = next.mark
   @earlier_marks.push(replace(edit @marks, marks))
   next

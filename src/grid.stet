@@ -72,7 +72,7 @@ pub fn column_letter(column: Int) -> Char {
 }
 
 // Returns a name such as "C4", for a cell of a grid.
-pub fn Cell.name(self) -> Text { "{column_letter(@column)}{@row + 1}" }
+pub inline fn Cell.name(self) -> Text { "{column_letter(@column)}{@row + 1}" }
 
 // Finds the cell that has this name, in upper or lower case.
 pub fn Grid.cell_named(self, name: Str) -> Cell? {

@@ -1,6 +1,6 @@
 // Puts a deduction into words, for one of the cells that it forces.
-import ./deduce { Deduction }
-import ./grid { Cell }
+import ./deduce { Deduction, Reason }
+import ./grid { Cell, distance }
 import ./puzzle { Mark, Marks, Puzzle, Sample }
 import ./stone { Bands }
 
@@ -9,6 +9,7 @@ pub data Hint { cell: Cell, mark: Mark, explanation: Text, starred: List<Cell> }
 
 // A hint is worked out from the clues and the marks alone. It never sees the stone.
 pub fn find(puzzle: Puzzle, marks: Marks) -> Hint? {
+  proved require any bands: Bands { deduce.fits(puzzle, marks, bands) }
   claim every bands: Bands {
     if result is some(hint) and deduce.fits(puzzle, marks, bands) {
       bands.has(hint.cell) == (hint.mark == :hollow)
@@ -16,13 +17,17 @@ pub fn find(puzzle: Puzzle, marks: Marks) -> Hint? {
   }
 
   claim if result is some(hint) {
-    deduce.is_open(puzzle, marks, hint.cell)
+    any reason: Reason {
+      deduce.applies(puzzle, marks, reason, hint.cell)
+        and are_the_stars(puzzle, marks, reason, hint.starred)
+    }
   } else {
     deduce.is_stalled(puzzle, marks)
   }
 
   deduction = try deduce.next(puzzle, marks)
   starred = spots_behind(puzzle, marks, deduction)
+  proof deduce.reason_is_on_the_grid(puzzle, marks, deduction.reason, deduction.cells[0])
   explanation = explain(puzzle, deduction, starred)
   Hint { cell: deduction.cells[0], mark: deduction.mark, explanation, starred }
 }
@@ -32,7 +37,20 @@ pub fn explain_spots(puzzle: Puzzle) -> Text {
     + "from any rock, {puzzle.reach()} from a sample of 1, and so on."
 }
 
+spec fn are_the_stars(puzzle: Puzzle, marks: Marks, reason: Reason, stars: [Cell]) -> Bool {
+  every cell: Cell {
+    stars.has(cell) == match reason {
+      :near_sample(_) | :last_wall(_) => false
+      :area_complete => deduce.is_known_innermost(puzzle, marks, cell)
+      :on_way_inward(sample) => deduce.is_end(puzzle, marks, sample, cell)
+      :area_needs_room => deduce.could_be_innermost(puzzle, marks, cell)
+    }
+  }
+}
+
 fn spots_behind(puzzle: Puzzle, marks: Marks, deduction: Deduction) -> List<Cell> {
+  claim are_the_stars(puzzle, marks, deduction.reason, result)
+
   match deduction.reason {
     :near_sample(_) | :last_wall(_) => []
     :area_complete => deduce.found_among(puzzle, marks, deduce.find_spots(puzzle, marks))
@@ -43,6 +61,12 @@ fn spots_behind(puzzle: Puzzle, marks: Marks, deduction: Deduction) -> List<Cell
 }
 
 fn explain(puzzle: Puzzle, deduction: Deduction, spots: [Cell]) -> Text {
+  proved require deduction.cells.size > 0 and puzzle.grid.has(deduction.cells[0])
+  proved require every spot in spots { puzzle.grid.has(spot) }
+  proved require deduce.names_a_true_sample(puzzle, deduction.reason)
+  proved require if deduction.reason is :on_way_inward(sample) { are_ends(puzzle, sample, spots) }
+  claim never panics
+
   cell = deduction.cells[0]
   why = match deduction.reason {
     :near_sample(sample) => near_sample(cell, sample)
@@ -61,18 +85,18 @@ fn explain(puzzle: Puzzle, deduction: Deduction, spots: [Cell]) -> Text {
   text
 }
 
-fn near_sample(cell: Cell, sample: Sample) -> Text {
+inline fn near_sample(cell: Cell, sample: Sample) -> Text {
   "The nearest rock to {described(sample)} is {steps(sample.band)} away, and {cell.name()} is "
     + "only {steps(sample.cell.steps_to(cell))} away."
 }
 
-fn area_complete(puzzle: Puzzle, cell: Cell) -> Text {
+inline fn area_complete(puzzle: Puzzle, cell: Cell) -> Text {
   "Each starred cell has only hollow within {steps(puzzle.reach())}, so it's in band "
     + "{puzzle.innermost}, and they make up its whole area of {puzzle.area}. Every hollow cell leads in "
     + "to that band within {steps(puzzle.reach())}, and {cell.name()} is too far from it."
 }
 
-fn last_wall(puzzle: Puzzle, cell: Cell, sample: Sample) -> Text {
+inline fn last_wall(puzzle: Puzzle, cell: Cell, sample: Sample) -> Text {
   source = if puzzle.samples.has(sample) {
     "The {sample.band} at {sample.cell.name()}"
   } else {
@@ -82,23 +106,39 @@ fn last_wall(puzzle: Puzzle, cell: Cell, sample: Sample) -> Text {
   "{source} needs rock exactly {steps(sample.band)} away. Every cell at that distance but {cell.name()} is hollow."
 }
 
+spec fn are_ends(puzzle: Puzzle, sample: Sample, ends: [Cell]) -> Bool {
+  ends.size > 0
+    and every end in ends { sample.band + distance(sample.cell, end) == puzzle.innermost }
+}
+
 fn on_way_inward(puzzle: Puzzle, cell: Cell, sample: Sample, ends: [Cell]) -> Text {
+  proved require are_ends(puzzle, sample, ends) and every end in ends { puzzle.grid.has(end) }
+  proved require puzzle.grid.has(cell) and puzzle.grid.has(sample.cell) and sample.band >= 1
+  claim never panics
+
+  // The steps that it gives are the true distance to each cell that it stars.
+  claim every end in ends {
+    result.starts_with(
+      "Going inward from {described(sample)}, you reach band {puzzle.innermost} in exactly {steps(distance(sample.cell, end))}. "
+    )
+  }
+
   them = if ends.size == 1 { "it" } else { "each of them" }
   "Going inward from {described(sample)}, you reach band {puzzle.innermost} in exactly "
     + "{steps(puzzle.innermost - sample.band)}. {explain_spots(puzzle)} That leaves only "
     + "{one_of(ends)} (*), and {cell.name()} is too near {them} to be rock."
 }
 
-fn area_needs_room(puzzle: Puzzle, cell: Cell, spots: [Cell]) -> Text {
+inline fn area_needs_room(puzzle: Puzzle, cell: Cell, spots: [Cell]) -> Text {
   left = deduce.spots_left_by_rock(puzzle, spots, cell)
   "{explain_spots(puzzle)} That leaves {spots.size.with_noun("spot", "spots")} (*) for it. Rock at "
     + "{cell.name()} would cut them to {left}, too few for its area of {puzzle.area}."
 }
 
-fn described(sample: Sample) -> Text { "the {sample.band} at {sample.cell.name()}" }
+inline fn described(sample: Sample) -> Text { "the {sample.band} at {sample.cell.name()}" }
 fn steps(count: Int) -> Text { count.with_noun("step", "steps") }
 
-fn one_of(cells: [Cell]) -> Text {
+inline fn one_of(cells: [Cell]) -> Text {
   names = cells.map(cell => cell.name())
   last = names.size - 1
   if last == 0 { names[0] } else { "{names[..last].join(", ")} or {names[last]}" }

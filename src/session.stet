@@ -63,6 +63,17 @@ fn Session.mark(edit self, cells: [Cell], mark: Mark?) -> Text {
 }
 
 fn Session.hint(edit self) -> Text {
+  // The hint's words come with a grid that points to its cell, and has its stars.
+  claim Game.take_hint.calls.size == 1
+  claim every Game.take_hint returned taken {
+    if taken is some(given) {
+      result.ends_with(
+        paragraph(given.explanation)
+          + @view(Highlights { pointed: given.cell, starred: given.starred })
+      )
+    }
+  }
+
   wrong = @game.wrong_cells()
   given = @game.take_hint() else return "This stone is solved. Type new for another."
   var text = ""
