@@ -8,6 +8,7 @@ pub data Highlights { pointed: Cell? = none, starred: List<Cell> = [] }
 
 pub fn draw(puzzle: Puzzle, marks: Marks, highlights: Highlights = Highlights {}) -> Text {
   claim if has_one_digit_samples(puzzle) { shows(result, puzzle, marks, highlights) }
+  claim result.ends_with(" left to mark.")
 
   var letters = "  "
   for column in 0..puzzle.grid.width { letters += "  {column_letter(column)}" }

@@ -9,8 +9,23 @@ pub type Game {
   pub readonly marks: Marks,
   earlier_marks: List<Marks> = [],
 }
+  claim keeps_the_samples(@specimen.puzzle, @marks)
+  claim every marks in @earlier_marks { keeps_the_samples(@specimen.puzzle, marks) }
+  // No move changes the stone, or what the solver is told about it.
+  claim every method { identical(@specimen, old @specimen) }
+
+spec fn keeps_the_samples(puzzle: Puzzle, marks: Marks) -> Bool {
+  every sample in puzzle.samples { marks.get(sample.cell) == :hollow }
+}
+
+spec fn can_be_marked(puzzle: Puzzle, cell: Cell) -> Bool {
+  puzzle.grid.has(cell) and every sample in puzzle.samples { sample.cell != cell }
+}
 
 pub fn Game.new(take specimen: Specimen) -> Game {
+  claim identical(result.specimen, specimen) and result.earlier_marks.is_empty()
+  claim every cell, _ in result.marks { not can_be_marked(specimen.puzzle, cell) }
+
   Game { marks: specimen.puzzle.first_marks(), specimen }
 }
 
@@ -19,6 +34,21 @@ pub fn Game.puzzle(self) -> read Puzzle { @specimen.puzzle }
 // Marks the cells, or clears them if the mark is none, and says whether that changed any. It passes
 // over samples and cells beyond the edge, so that a rectangle or a diamond may cover them.
 pub fn Game.mark(edit self, cells: [Cell], mark: Mark?) -> Bool {
+  claim every cell: Cell {
+    @marks.get(cell)
+      == if cells.has(cell) and can_be_marked(@specimen.puzzle, cell) {
+        mark
+      } else {
+        (old @marks).get(cell)
+      }
+  }
+
+  claim result == (@marks != old @marks)
+  claim identical(
+    @earlier_marks,
+    if result { old @earlier_marks + [old @marks] } else { old @earlier_marks },
+  )
+
   before = @marks
   for cell in cells {
     if not @puzzle().grid.has(cell) or @puzzle().band_sampled_at(cell) is not none { continue }
@@ -45,6 +75,17 @@ pub fn Game.take_hint(edit self) -> Hint? {
 
   claim if result is some(given) {
     @marks.get(given.cell) == given.mark and marks_agree(@marks, @specimen.stone.bands)
+  }
+
+  // It changes nothing else but the wrong marks, and one undo takes it all back.
+  claim if result is some(given) {
+    identical(@earlier_marks, old @earlier_marks + [old @marks]) and every cell: Cell {
+      if cell != given.cell {
+        @marks.get(cell) == if (old self).is_wrong(cell) { none } else { (old @marks).get(cell) }
+      }
+    }
+  } else {
+    identical(self, old self)
   }
 
   // All that's left to fail in these is overflow, and the numbers of a grid are tiny.
@@ -82,11 +123,27 @@ fn Game.right_marks(self) -> Marks {
 
 // Returns false if there's nothing to undo.
 pub fn Game.undo(edit self) -> Bool {
+  claim result == ((old @earlier_marks).size > 0)
+  claim if result {
+    identical(@earlier_marks + [@marks], old @earlier_marks)
+  } else {
+    identical(self, old self)
+  }
+
   @marks = @earlier_marks.pop() else return false
   true
 }
 
+spec fn Game.is_wrong(self, cell: Cell) -> Bool {
+  @marks.get(cell) == if @specimen.stone.bands.has(cell) { Mark.rock } else { Mark.hollow }
+}
+
 pub fn Game.wrong_cells(self) -> List<Cell> {
+  claim grid.has_no_repeats(result)
+  claim every cell: Cell {
+    result.has(cell) == (@specimen.puzzle.grid.has(cell) and @is_wrong(cell))
+  }
+
   @puzzle().grid
     .cells()
     .filter(

@@ -20,6 +20,8 @@ const rules = """
     2 from a 3, and so on up to the innermost band, whose total area is given.
   """
 
+const solved = "Solved! Type new for another stone, or quit."
+
 pub type Session { game: Game, in_color: Bool }
 
 pub fn Session.new(size: StoneSize, seed: u64, in_color: Bool = false) -> Session {
@@ -117,12 +119,17 @@ fn Session.view(self, highlights: Highlights = Highlights {}) -> Text {
     result.starts_with(grid) and board.shows(grid, @game.specimen.puzzle, @game.marks, highlights)
   }
 
+  // It says that the stone is solved exactly when it is.
+  claim result.ends_with(solved) == @game.is_solved()
+
   board.draw(@game.puzzle(), @game.marks, highlights) + @verdict()
 }
 
 fn Session.verdict(self) -> Text {
+  claim result.ends_with(solved) == @game.is_solved()
+
   if @game.is_solved() {
-    "\n\n{@picture()}\n\nSolved! Type new for another stone, or quit."
+    "\n\n{@picture()}\n\n{solved}"
   } else if @game.puzzle().open_cells(@game.marks).is_empty() {
     "\nEvery cell is marked, but that isn't the hollow. Try check, undo or hint."
   } else {
