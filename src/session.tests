@@ -1,6 +1,7 @@
 import random
+import ./puzzle { Marks }
 import ./reasons { Wording, expect_true_hint, expect_true_spots }
-import ./screens { read_screen }
+import ./screens { blanks, read_screen }
 
 fn Session.say(edit self, line: Str) -> Text { @respond(line, 99) else panic("the session ended") }
 
@@ -121,4 +122,159 @@ test "hints are true on any small stone, after any right marks" (seed: u64) {
   (hollow_chance, rock_chance) = (rng.float(), rng.float())
   session.mark_some(hollow_chance, rock_chance, edit rng)
   _ = session.doubt_every_hint()
+}
+
+// A plain model of the rules in NOTES.md, for a small stone. It only hears the printed replies.
+type Place = Int where 0 <= it < 8
+type Reach = Int where 0 <= it < 5
+
+type Shape =
+  | one(Place, Place)
+  | block(Place, Place, Place, Place)
+  | diamond(Place, Place, Reach)
+  | rest
+
+type Move =
+  | mark(Mark?, Shape, Shape?)
+  | misspelled(Mark?, Shape)
+  | mark_the_hollow
+  | mark_the_rock
+  | undo
+  | hint
+  | check
+  | reveal
+  | blank
+
+fn name_at(column: Place, row: Place) -> Text { "{Char("abcdefgh"[column])}{row + 1}" }
+
+fn Shape.word(self) -> Text {
+  match self {
+    :one(x, y) => name_at(x, y)
+    :block(x, y, x2, y2) => "{name_at(x, y)}-{name_at(x2, y2)}"
+    :diamond(x, y, reach) => "{name_at(x, y)}+{reach}"
+    :rest => "rest"
+  }
+}
+
+fn Shape.covers(self, cell: Cell, marks: Marks) -> Bool {
+  Cell { column, row } = cell
+  match self {
+    :one(x, y) => column == x and row == y
+    :block(x, y, x2, y2) => (column - x) * (column - x2) <= 0 and (row - y) * (row - y2) <= 0
+    :diamond(x, y, reach) => (column - x).abs() + (row - y).abs() <= reach
+    :rest => not marks.has(cell)
+  }
+}
+
+type Model { answer: Marks, samples: List<Cell>, marks: Marks, history: List<Marks> = [] }
+
+fn Model.wrong(self) -> List<Cell> {
+  @answer.keys().filter(cell => @marks.has(cell) and @marks[cell] != @answer[cell])
+}
+
+// Returns whether any mark changed.
+fn Model.mark(edit self, cells: [Cell], mark: Mark?) -> Bool {
+  before = @marks
+  for cell in cells.filter(cell => not @samples.has(cell)) {
+    if mark is some(made) { @marks[cell] = made } else { _ = @marks.swap_remove(cell) }
+  }
+
+  if @marks != before { @history.push(before) }
+  @marks != before
+}
+
+fn Model.expect_shown(self, reply: Str) {
+  screen = read_screen(reply)
+  expect screen.marks == @marks and screen.left == 64 - @marks.size
+  expect screen.puzzle.samples.map(sample => sample.cell) == @samples
+  expect reply.contains("Solved!") == (@marks == @answer)
+  expect reply.contains("█") == (@marks == @answer)
+  expect screen.below.is_empty() == (screen.left > 0)
+}
+
+fn Model.expect_marked(edit self, reply: Str, cells: [Cell], mark: Mark?) {
+  if @mark(cells, mark) {
+    @expect_shown(reply)
+  } else {
+    expect reply.starts_with("Nothing changed.")
+  }
+}
+
+fn Model.expect_hint(edit self, reply: Str) {
+  if @marks == @answer {
+    expect reply.starts_with("This stone is solved.")
+    return
+  }
+
+  wrong = @wrong()
+  (cleared, hint) = if wrong.is_empty() { ("", some(reply)) } else { reply.cut_text(".\n") }
+  if not wrong.is_empty() {
+    names = wrong.map(cell => cell.name()).join(", ")
+    expect blanks(
+      cleared.replace("\n", " "),
+      "First I've cleared {wrong.size} wrong mark~: {names}",
+    ) is not none
+  }
+
+  screen = read_screen(hint else panic("no hint follows the wrong marks"))
+  _ = expect_true_hint(screen)
+  @history.push(@marks)
+  @marks.retain((cell, _) => not wrong.has(cell))
+  cell = screen.pointed[0]
+  expect not @marks.has(cell)
+  @marks[cell] = @answer[cell]
+  @expect_shown(reply)
+}
+
+fn Model.play(edit self, edit session: Session, move: Move) {
+  match move {
+    :mark(mark, first, second) => {
+      reply = session.say("{mark?.name else "clear"} {first.word()} {second?.word() else ""}")
+      cells = @answer.keys()
+        .filter(cell => first.covers(cell, @marks) or second?.covers(cell, @marks) == true)
+      @expect_marked(reply, cells, mark)
+    }
+    :misspelled(mark, shape) => expect session.say("{mark?.name else "clear"} {shape.word()} i1")
+      .starts_with("I can't find i1")
+    :mark_the_hollow | :mark_the_rock => {
+      mark = if move == :mark_the_rock { Mark.rock } else { Mark.hollow }
+      cells = @answer.keys().filter(cell => @answer[cell] == mark)
+      reply = session.say("{mark.name} {cells.map(cell => cell.name()).join(",")}")
+      @expect_marked(reply, cells, mark)
+    }
+    :undo => {
+      reply = session.say("undo")
+      if @history.pop() is some(earlier) {
+        @marks = earlier
+        @expect_shown(reply)
+      } else {
+        expect reply == "There's nothing to undo."
+      }
+    }
+    :hint => @expect_hint(session.say("hint"))
+    :check => {
+      count = @wrong().size
+      expect session.say("check").cut(' ').0 == if count == 0 { "No" } else { "{count}" }
+    }
+    :reveal => expect session.say("reveal") == slice.draw_plain(session.game.specimen.stone)
+    :blank => @expect_shown(session.say(""))
+  }
+}
+
+test "a session agrees with a plain model, line by line" (seed: u64, moves: List<Move>) {
+  var session = Session(:small, seed)
+  stone = session.game.specimen.stone
+  answer = Map.of(
+    stone.grid.cells(),
+    cell => (cell, if stone.bands.has(cell) { Mark.hollow } else { Mark.rock }),
+  )
+  samples = session.game.puzzle().samples.map(sample => sample.cell)
+  var model = Model { answer, samples, marks: Map.of(samples, cell => (cell, Mark.hollow)) }
+
+  // Every game is played to its end, and then taken all the way back.
+  for move in moves + [:blank, :mark_the_hollow, :mark_the_rock, :hint] {
+    model.play(edit session, move)
+  }
+
+  for _ in 0..=model.history.size { model.play(edit session, :undo) }
 }
