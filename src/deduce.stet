@@ -45,6 +45,11 @@ pub fn can_finish(puzzle: Puzzle) -> Bool {
   claim if result { has_at_most_one_answer(puzzle) }
   claim if result { never_stalls(puzzle) }
 
+  // So a can_finish that refused every puzzle wouldn't pass.
+  claim every bands: Bands {
+    if is_answer(puzzle, bands) and is_fully_drilled(puzzle, bands) { result }
+  }
+
   var marks = puzzle.first_marks()
   proof every_stall_has_the_samples(puzzle, marks)
   while next(puzzle, marks) is some(deduction) {
@@ -53,11 +58,13 @@ pub fn can_finish(puzzle: Puzzle) -> Bool {
     }
 
     invariant is_in_every_stall(puzzle, marks)
+    invariant every sample in puzzle.samples { marks.has(sample.cell) }
 
     proof every_stall_has_the_deduced(puzzle, marks, deduction)
     for cell in deduction.cells { marks[cell] = deduction.mark }
   }
 
+  proof a_full_hollow_completes_the_area(puzzle, marks)
   puzzle.open_cells(marks).is_empty()
 }
 

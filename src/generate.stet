@@ -42,15 +42,13 @@ pub fn Specimen.new(size: StoneSize, seed: u64) -> Specimen {
 fn grow(size: StoneSize, edit rng: random.Rng) -> Stone {
   claim is_of_size(result, size)
 
-  grid = Grid { width: size.width, height: size.height }
   cell_count = size.width * size.height
   goal = cell_count * rng.between(45, 58) / 100
   reach = size.bands - 1
 
-  middle = Cell { column: (size.width - rng.below(2)) / 2, row: (size.height - rng.below(2)) / 2 }
+  middle = size.middle(rng.below(2), rng.below(2))
   var centers: List<Cell> = [middle]
-  var stone = Stone.fill(grid, size.bands, Set.of(middle.diamond(reach)))
-    else panic("every size has room for one diamond")
+  var stone = first_diamond(size, middle)
   for _ in 0..4 * cell_count {
     if stone.bands.size >= goal { break }
     nearby = centers[rng.below(centers.size)].diamond(2)
@@ -58,11 +56,26 @@ fn grow(size: StoneSize, edit rng: random.Rng) -> Stone {
     if centers.has(center) { continue }
 
     hollow = Set.of(stone.bands.keys() + center.diamond(reach))
-    stone = Stone.fill(grid, size.bands, hollow) else continue
+    stone = Stone.fill(stone.grid, size.bands, hollow) else continue
     centers.push(center)
   }
 
   stone
+}
+
+// A side of even length has two middle cells, and a lean of 1 picks the earlier one.
+type Lean = Int where 0 <= it <= 1
+
+fn StoneSize.middle(self, left: Lean, up: Lean) -> Cell {
+  Cell { column: (@width - left) / 2, row: (@height - up) / 2 }
+}
+
+fn first_diamond(size: StoneSize, middle: Cell) -> Stone {
+  claim is_of_size(result, size)
+
+  grid = Grid { width: size.width, height: size.height }
+  Stone.fill(grid, size.bands, Set.of(middle.diamond(size.bands - 1)))
+    else panic("every size has room for one diamond")
 }
 
 // Starts with a sample in every hollow cell, and removes each one that the deductions can spare.
@@ -73,7 +86,10 @@ fn drill(stone: Stone, edit rng: random.Rng) -> Puzzle {
   claim deduce.has_at_most_one_answer(result) and deduce.never_stalls(result)
 
   var puzzle = fully_drilled(stone)
-  if not deduce.can_finish(puzzle) { panic("with every sample, only rock is left to mark") }
+  if not deduce.can_finish(puzzle) {
+    prove false  // This step proves that the panic can't be reached.
+    panic("with every sample, only rock is left to mark")
+  }
 
   // Samples of the innermost band give the most away, so they're the first to go.
   var order = copy puzzle.samples
@@ -89,7 +105,7 @@ fn drill(stone: Stone, edit rng: random.Rng) -> Puzzle {
 }
 
 fn fully_drilled(stone: Stone) -> Puzzle {
-  claim is_answer(result, stone.bands)
+  claim is_answer(result, stone.bands) and deduce.is_fully_drilled(result, stone.bands)
 
   samples =
     stone.grid.cells().filter_map(cell => stone.bands.get(cell).map(band => Sample { cell, band }))

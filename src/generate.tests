@@ -59,6 +59,11 @@ test "the large puzzle of seed 7 never changes" {
   expect Specimen(:large, 7).puzzle == puzzle_of(5, 22, picture)
 }
 
+test "every size has room for its first diamond, wherever a seed puts it" {
+  size = each(StoneSize.all)
+  expect first_diamond(size, size.middle(each(0, 1), each(0, 1))).innermost_area() == 1
+}
+
 test "a puzzle has a sizable hollow and few samples, and needs every one" {
   specimen = Specimen(each(StoneSize.all), u64(each(0..3)))
   puzzle = specimen.puzzle

@@ -259,3 +259,28 @@ proof fn each_sample_leads_to_a_spot(puzzle: Puzzle, marks: Marks, bands: Bands)
     sample.band >= 1 and band_of(bands, sample.cell) == sample.band
   }
 }
+
+pub spec fn is_fully_drilled(puzzle: Puzzle, bands: Bands) -> Bool {
+  every cell, band in bands { puzzle.samples.has(Sample { cell, band }) }
+}
+
+proof fn a_full_hollow_completes_the_area(puzzle: Puzzle, marks: Marks) {
+  claim every bands: Bands, cell: Cell {
+    if fits(puzzle, marks, bands)
+        and is_open(puzzle, marks, cell)
+        and (every hollow, _ in bands { marks.has(hollow) }) {
+      applies(puzzle, marks, :area_complete, cell)
+    }
+  } by {
+    found_is_surrounded(puzzle, marks, bands)
+    prove every spot: Cell {
+      if bands.get(spot) == puzzle.innermost { is_surrounded(puzzle, marks, spot) }
+    }
+
+    count_same(
+      puzzle.grid.cells(),
+      spot => is_known_innermost(puzzle, marks, spot),
+      spot => bands.get(spot) == puzzle.innermost,
+    )
+  }
+}
