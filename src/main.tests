@@ -73,3 +73,30 @@ test "at a terminal, each line is answered as it's typed, in color" with scenari
     expect process.wait_for_exit(1s) == 0
   })
 }
+
+test "NO_COLOR turns the color off at a terminal, and --color overrides both" with scenarios {
+  with_tool(() => {
+    for (command_line, is_colored) in [
+      ("NO_COLOR=1 --seed 1", false),
+      ("NO_COLOR= --seed 1", true),
+      ("NO_COLOR=1 --seed 1 --color on", true),
+      ("--seed 1 --color off", false),
+    ] {
+      process = start_command(command_line, has_terminal: true)
+      process.type_text("reveal\nquit\n")
+      expect process.wait_for_exit(1s) == 0
+      expect process.terminal_output().contains("\u{1b}[38;5;") == is_colored
+      expect process.terminal_output().contains("███░░░") != is_colored
+    }
+  })
+}
+
+test "a random stone names the seed that gives it again" with scenarios {
+  with_tool(() => {
+    first = run_command("").stdout
+    named =
+      first.lines().first_where(line => line.starts_with("A small stone")) else panic("no seed")
+    seed = named.trim_prefix("A small stone, from seed ").trim_suffix(".")
+    expect run_command("--seed {seed}").stdout == first
+  })
+}

@@ -37,6 +37,18 @@ test "a new stone keeps the size, and forgets the marks" {
   expect session.say("new small 5").starts_with("A small stone, from seed 5.")
 }
 
+test "the rules can be read again, and each command in the help is understood" {
+  var session = Session(:small, 1)
+  expect session.greeting().starts_with(session.say("rules") + "\n\nA small stone")
+  (commands, _) = session.say(each("help", "?")).cut_text("\n\n")
+  expect commands.lines().size == 12
+  for line in commands.lines() {
+    word = line.cut(' ').0
+    reply = session.respond(if line.contains("CELLS") { "{word} a1" } else { word }, 1)
+    expect (reply is none) == (word == "quit") and reply?.contains("isn't a command") != true
+  }
+}
+
 test "no line breaks the session" (lines: List<Text>) {
   var session = Session(:small, 1)
   for line in lines {
