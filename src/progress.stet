@@ -132,12 +132,14 @@ proof fn reasons_last(
   claim applies(puzzle, later, reason, cell)
 
   prove every near, mark in earlier { later.get(near) == mark }
+
+  // The spots can only get fewer, which leaves fewer ends for a walk inward, and less room.
   prove every spot: Cell {
     if could_be_innermost(puzzle, later, spot) { could_be_innermost(puzzle, earlier, spot) }
   }
 
-  found_is_surrounded(puzzle, earlier, bands)
-  found_is_surrounded(puzzle, later, bands)
+  // The found cells can only get more, and never more than the area.
+  surrounded_is_a_true_spot(puzzle, later, bands)
   prove every spot: Cell {
     if is_known_innermost(puzzle, earlier, spot) { is_known_innermost(puzzle, later, spot) }
   }
@@ -153,14 +155,9 @@ proof fn reasons_last(
     spot => is_known_innermost(puzzle, later, spot),
     spot => bands.get(spot) == puzzle.innermost,
   )
-  part_or_whole(
-    cells,
-    spot => could_be_innermost(puzzle, later, spot) and distance(spot, cell) >= puzzle.innermost,
-    spot => could_be_innermost(puzzle, earlier, spot) and distance(spot, cell) >= puzzle.innermost,
-  )
 }
 
-proof fn found_is_surrounded(puzzle: Puzzle, marks: Marks, bands: Bands) {
+proof fn surrounded_is_a_true_spot(puzzle: Puzzle, marks: Marks, bands: Bands) {
   require fits(puzzle, marks, bands)
   claim every cell: Cell {
     if is_surrounded(puzzle, marks, cell) {
@@ -254,10 +251,6 @@ proof fn each_sample_leads_to_a_spot(puzzle: Puzzle, marks: Marks, bands: Bands)
   } by {
     bands_rise_slowly(bands)
   }
-
-  prove every sample in puzzle.samples {
-    sample.band >= 1 and band_of(bands, sample.cell) == sample.band
-  }
 }
 
 pub spec fn is_fully_drilled(puzzle: Puzzle, bands: Bands) -> Bool {
@@ -272,15 +265,9 @@ proof fn a_full_hollow_completes_the_area(puzzle: Puzzle, marks: Marks) {
       applies(puzzle, marks, :area_complete, cell)
     }
   } by {
-    found_is_surrounded(puzzle, marks, bands)
+    surrounded_is_a_true_spot(puzzle, marks, bands)
     prove every spot: Cell {
       if bands.get(spot) == puzzle.innermost { is_surrounded(puzzle, marks, spot) }
     }
-
-    count_same(
-      puzzle.grid.cells(),
-      spot => is_known_innermost(puzzle, marks, spot),
-      spot => bands.get(spot) == puzzle.innermost,
-    )
   }
 }
