@@ -48,18 +48,42 @@ lie. `help` lists the other commands, such as `undo`, `check`, `reveal` and `new
 - Every sample is the exact number of steps to the nearest rock, and the area is the innermost
   band's true area.
 - Each puzzle has exactly one answer under the three rules above.
-- The cell that a hint marks is forced: no answer has it otherwise. After a hint, every mark on the
-  grid is right, whatever mistakes you had made.
-- A game counts as solved exactly when every cell has the right mark.
+- The printed grid has each sample and each of your marks in its place, and under it the innermost
+  band's number and area.
+- Until the stone is solved there's always a hint, whatever marks you've made, and it's for a cell
+  that didn't have its right mark yet. So hints alone always finish the grid.
+- The cell that a hint marks is forced: no answer has it otherwise. One of the program's five
+  reasons is true of it, and the grid that's printed with the hint points to that cell and stars
+  just the cells of that reason. The steps that a walk inward is said to take are the true distance.
+- After a hint, every mark on the grid is right. It clears your wrong marks and keeps the others.
+- Marking changes just the cells that it's given, and never a sample. Undo restores the marks from
+  before the last change or hint.
+- A printed grid ends with "Solved!" exactly when every cell has the right mark.
+
+The proofs stop at two places. They start from a command's cells, and not from the line that you
+typed, and they end at the text of a grid or a hint, and not at the terminal. And they're about the
+calls that return. Only taking a hint is also proved to end and not to panic, short of an overflow in
+the arithmetic on cells, whose numbers are tiny.
 
 **Checked each time that a stone is made**, by checks that it's proved to have passed: the hollow is
 one piece, its bands lead inward, and the program's own deductions finish the grid. A sample is
-removed only if they still do.
+removed only if they still do. They're proved to finish it while every sample is still there.
 
-**Only tested:** that making a stone always succeeds, that there's always another hint, the wording
-of the hints, reading commands, undo, and printing the grid and the slice.
+**Only tested:**
+- The rest of a hint's wording. The tests read printed hints on stones of every size, and check each
+  statement, number and star against the grid that's printed with it.
+- Reading commands, and the replies to them, such as `check`'s count. Generated games on small stones
+  are compared with a plain model of the rules.
+- The grid's letters and row numbers, its count of cells left, and the reply to `spots`.
+- That a size and a seed always give the same puzzle. 22 seeds of each size are pinned.
+- That making a stone always comes to an end without a panic, and that it leaves few samples.
+- The slice. In shades, each cell's band is checked. In color, only the codes that start and end it.
 
 ## The code
-In src/, `stone` has the rules of the bands, `deduce` the deductions, with their proof in
-`soundness`, and `generate` makes the puzzles. `game`, `hint`, `command` and `session` play one,
-`board` and `slice` draw it, and `main` reads and prints the lines.
+In src/, `stone` has the rules of the bands, `deduce` the deductions, and `generate` makes the
+puzzles. `game`, `hint`, `command` and `session` play one, `board` and `slice` draw it, and `main`
+reads and prints the lines.
+
+Three files are only for the prover: `soundness` shows that the deductions are right, `progress` that
+they never stall, and `layout` says what a printed grid has to show. The tests read replies as a
+solver does, with `screens.tests` and `reasons.tests`.
