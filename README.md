@@ -77,7 +77,7 @@ removed only if they still do. They're proved to finish it while every sample is
 - The grid's letters and row numbers, its count of cells left, and the reply to `spots`.
 - That a size and a seed always give the same puzzle. 22 seeds of each size are pinned.
 - That making a stone always comes to an end without a panic, and that it leaves few samples.
-- The slice. In shades, each cell's band is checked. In color, only the codes that start and end it.
+- The slice. In shades, each cell's band is checked, and in color, each pixel.
 
 ## The code
 In src/, `stone` has the rules of the bands, `deduce` the deductions, and `generate` makes the
