@@ -77,6 +77,15 @@ pub fn Game.take_hint(edit self) -> Hint? {
     @marks.get(given.cell) == given.mark and marks_agree(@marks, @specimen.stone.bands)
   }
 
+  // Its reason and its stars rest on the marks that it leaves, apart from its own.
+  claim if result is some(given) {
+    any others: Marks {
+      hint.has_a_reason(@specimen.puzzle, others, given) and every cell: Cell {
+        others.get(cell) == if cell == given.cell { none } else { @marks.get(cell) }
+      }
+    }
+  }
+
   // It changes nothing else but the wrong marks, and one undo takes it all back.
   claim if result is some(given) {
     identical(@earlier_marks, old @earlier_marks + [old @marks]) and every cell: Cell {
@@ -88,7 +97,8 @@ pub fn Game.take_hint(edit self) -> Hint? {
     identical(self, old self)
   }
 
-  // All that's left to fail in these is overflow, and the numbers of a grid are tiny.
+  // This lets off any panic that's written in these. All that they have is arithmetic that could
+  // overflow, and the numbers of a grid are tiny.
   claim never panics except [
     Cell.diamond,
     Cell.steps_to,

@@ -17,10 +17,7 @@ pub fn find(puzzle: Puzzle, marks: Marks) -> Hint? {
   }
 
   claim if result is some(hint) {
-    any reason: Reason {
-      deduce.applies(puzzle, marks, reason, hint.cell)
-        and are_the_stars(puzzle, marks, reason, hint.starred)
-    }
+    has_a_reason(puzzle, marks, hint)
   } else {
     deduce.is_stalled(puzzle, marks)
   }
@@ -35,6 +32,14 @@ pub fn find(puzzle: Puzzle, marks: Marks) -> Hint? {
 pub fn explain_spots(puzzle: Puzzle) -> Text {
   "Bands rise by at most one a step, so band {puzzle.innermost} is at least {steps(puzzle.innermost)} "
     + "from any rock, {puzzle.reach()} from a sample of 1, and so on."
+}
+
+// Some reason is true of the hint's cell, and the hint has just that reason's stars.
+pub spec fn has_a_reason(puzzle: Puzzle, marks: Marks, hint: Hint) -> Bool {
+  any reason: Reason {
+    deduce.applies(puzzle, marks, reason, hint.cell)
+      and are_the_stars(puzzle, marks, reason, hint.starred)
+  }
 }
 
 spec fn are_the_stars(puzzle: Puzzle, marks: Marks, reason: Reason, stars: [Cell]) -> Bool {
