@@ -54,26 +54,27 @@ lie. `help` lists the other commands, such as `undo`, `check`, `reveal` and `new
   that didn't have its right mark yet. So hints alone always finish the grid.
 - The cell that a hint marks is forced: no answer has it otherwise. One of the program's five
   reasons is true of it, and the grid that's printed with the hint points to that cell and stars
-  just the cells of that reason. The steps that a walk inward is said to take are the true distance.
+  just the cells of that reason.
 - After a hint, every mark on the grid is right. It clears your wrong marks and keeps the others.
 - Marking changes just the cells that it's given, and never a sample. Undo restores the marks from
   before the last change or hint.
 - A printed grid ends with "Solved!" exactly when every cell has the right mark.
 
-The proofs stop at two places. They start from a command's cells, and not from the line that you
-typed, and they end at the text of a grid or a hint, and not at the terminal. And they're about the
-calls that return. Only taking a hint is also proved to end and not to panic, short of an overflow in
-the arithmetic on cells, whose numbers are tiny.
+The proofs start from a move, such as an undo or some cells to mark, and not from the line that you
+typed. They end at the text of a grid, and not at the terminal. And they're about the calls that
+return. Only taking a hint is also proved to end, and not to panic outside six small helpers that do
+arithmetic on cells.
 
 **Checked each time that a stone is made**, by checks that it's proved to have passed: the hollow is
 one piece, its bands lead inward, and the program's own deductions finish the grid. A sample is
 removed only if they still do. They're proved to finish it while every sample is still there.
 
 **Only tested:**
-- The rest of a hint's wording. The tests read printed hints on stones of every size, and check each
-  statement, number and star against the grid that's printed with it.
-- Reading commands, and the replies to them, such as `check`'s count. Generated games on small stones
-  are compared with a plain model of the rules.
+- A hint's words, including the cell, the mark and the steps that they give. The tests read printed
+  hints on stones of every size, and check each statement, number and star against the grid that's
+  printed with it.
+- That each line makes the move that it asks for, and the replies, such as `check`'s count. Generated
+  games on small stones are compared with a plain model of the rules.
 - The grid's letters and row numbers, its count of cells left, and the reply to `spots`.
 - That a size and a seed always give the same puzzle. 22 seeds of each size are pinned.
 - That making a stone always comes to an end without a panic, and that it leaves few samples.
