@@ -131,6 +131,7 @@ proof fn reasons_last(
   require applies(puzzle, earlier, reason, cell), not later.has(cell)
   claim applies(puzzle, later, reason, cell)
 
+  // Both sets of marks are right, so the later ones keep each earlier mark as it was.
   prove every near, mark in earlier { later.get(near) == mark }
 
   // The spots can only get fewer, which leaves fewer ends for a walk inward, and less room.
