@@ -1,16 +1,10 @@
 # Notes
 
 ## Open questions about the spec
-- **Is "bands follow the wall inward" a rule that the solver may use?** It's taken as one: every
-  hollow cell outside the innermost band touches a cell of the next band in. Without it, a sample
-  pins at most one rock cell of the wall, so the samples can't be few. In trials on a 13 by 11 grid
-  it took 20 to 30, most of them drilled into the rock along the outline. With it, it took 4 to 10.
-  The puzzles depend on it: without it, each of 1,800 that were tried has a second answer.
-- **Is the solver told which band is the innermost?** The spec gives only its area. The puzzle gives
-  its number too, since those samples are removed first. None of 10,609 puzzles kept one.
-- **May the hollow close around some rock?** The spec asks only for one piece, so it may. That's
-  rare: 3 of 603 large stones, and no smaller one that was tried. In large seed 319, F11 is rock with
-  hollow on all four sides. The alternative is to refuse such stones, which changes those seeds.
+- **Does "the wall of the 2 at C3" need the cells nearer to C3 to be marked first?** It's taken not
+  to, since its words speak only of the cells exactly 2 steps away. A hint always marks the nearer
+  cells first, so only `why` can tell. The alternative adds a deduction to some chains, which a
+  reader would call spare.
 
 ## Rules that must always hold
 1. Every sample is the exact number of steps to the nearest rock, and the area that I'm told is the
@@ -20,8 +14,14 @@
 4. A hint never misleads me: the cell that it names is forced, for the reason that it gives.
 5. While my marks are right and the grid is unfinished, there's always a hint.
 6. I'm told that I've solved the puzzle exactly when every cell is marked correctly.
+7. `why` never misleads me: each deduction follows, for the reason that it gives, from the samples,
+   my right marks on other cells and the deductions before it, and the last one settles my cell.
+8. No deduction in a chain is spare: leave any one out, and the other reasons, taken in order, no
+   longer settle my cell.
+9. `why` and `nudge` never change my marks, or what `undo` does.
 
 ## Other rules
+- The hollow may close around some rock, as it does at F11 in large seed 319.
 - The innermost band may be in several pieces. Its area is their total.
 - Cells that meet only at a corner aren't connected.
 - Samples are drilled only in the hollow. They start out marked, and marking passes over them.
@@ -29,6 +29,24 @@
 - A line with any word that can't be read changes nothing. A blank line prints the grid again.
 - Wrong marks are accepted silently until the grid is full. `check` counts them. `hint` names and
   clears them all before it explains its cell, and one `undo` takes all of that back.
+- A deduction is one of a hint's five reasons, with every unmarked cell that it forces. Hints prefer
+  them in this order, and the samples in reading order: "the cells near the 2 at C3", "the whole of
+  band 3", "the wall of the 1 at G4" (then "the wall of E5", for a cell found to be innermost), "the
+  way inward from the 1 at H5" and "the room for band 3".
+- `hint all` is `hint`, with the same words, but marks every cell of its deduction.
+- `nudge` only names the deduction that `hint` would use. If any marks are wrong, it prints only what
+  `check` would. On a solved stone, it and `hint all` answer as `hint` does.
+- `why CELL` works on any cell, marked or not, also on a solved stone. It says whether my mark there
+  is wrong, and counts my other wrong marks without naming them. A sample is only said to be hollow.
+- If one deduction will do, `why` uses the one that hints prefer. Otherwise, if two will do, it uses
+  two. A longer chain needn't be the shortest. The same stone, marks and cell give the same chain.
+- Each entry of `why`'s outline lists the cells that it newly settles, in reading order, but the last
+  lists only CELL. The reply ends with what `why CELL N` prints for the last deduction.
+- `why CELL N` prints deduction N as a hint about the first cell of its entry. Its grid has the
+  chain's starting marks, all that the earlier deductions settled, and that cell. It never comes with
+  the slice or "Solved!".
+- `why` with anything but one cell on the grid, and perhaps a number within its chain, gets one line
+  that says what's wrong. Each answer takes under a second on a large stone.
 - `reveal` prints the slice, and leaves the marks as they are. A solved grid can still be changed.
 - `new` keeps the size unless it's given one. A size and a seed always give the same puzzle.
 - `new` drops the game in play without asking, and `undo` doesn't bring it back.
