@@ -9,6 +9,7 @@ pub type Command =
   | new(StoneSize?, u64?)
   | undo
   | hint
+  | nudge
   | spots
   | check
   | reveal
@@ -25,6 +26,7 @@ pub const help = """
   clear CELLS        (c) remove their marks
   undo               (u) take back the last change
   hint               explain one forced cell, and mark it
+  nudge              only name the deduction that hint would use
   spots              star the cells where the innermost band could still lie
   check              count the wrong marks
   reveal             give up, and see the stone
@@ -51,6 +53,7 @@ pub fn parse(line: Str, grid: Grid, open: [Cell]) -> Command {
     ["new", ..] => parse_new(words[1..])
     ["undo" | "u"] => :undo
     ["hint"] => :hint
+    ["nudge"] => :nudge
     ["spots"] => :spots
     ["check"] => :check
     ["reveal"] => :reveal

@@ -29,6 +29,17 @@ pub fn find(puzzle: Puzzle, marks: Marks) -> Hint? {
   Hint { cell: deduction.cells[0], mark: deduction.mark, explanation, starred }
 }
 
+pub fn name_of(puzzle: Puzzle, reason: Reason) -> Text {
+  match reason {
+    :near_sample(sample) => "the cells near {described(sample)}"
+    :area_complete => "the whole of band {puzzle.innermost}"
+    :last_wall(sample) if puzzle.samples.has(sample) => "the wall of {described(sample)}"
+    :last_wall(found) => "the wall of {found.cell.name()}"
+    :on_way_inward(sample) => "the way inward from {described(sample)}"
+    :area_needs_room => "the room for band {puzzle.innermost}"
+  }
+}
+
 pub fn explain_spots(puzzle: Puzzle) -> Text {
   "Bands rise by at most one a step, so band {puzzle.innermost} is at least {steps(puzzle.innermost)} "
     + "from any rock, {puzzle.reach()} from a sample of 1, and so on."

@@ -7,10 +7,16 @@ import ./screens { Screen, blanks, cell_of, number_of }
 pub type Wording = near_sample | area_complete | sample_wall | found_wall | inward | needs_room
 
 // What a reason shows: that the cells which it fits have this mark, given these stars.
-data Argument { wording: Wording, mark: Mark, fits: List<Cell>, stars: List<Cell> = [] }
+pub data Argument {
+  wording: Wording,
+  name: Text,
+  mark: Mark,
+  fits: List<Cell>,
+  stars: List<Cell> = [],
+}
 
-// Returns which wording the hint has.
-pub fn expect_true_hint(screen: Screen) -> Wording {
+// Returns the argument that the hint makes.
+pub fn expect_true_hint(screen: Screen) -> Argument {
   (verdict, some(rest)) = screen.above.cut_text(". ") else panic("no reason: {screen.above}")
   [name, mark] = blanks(verdict, "_ is _") else panic("no verdict: {verdict}")
   (reason, more) = rest.cut_text(" The same goes for ")
@@ -32,7 +38,7 @@ pub fn expect_true_hint(screen: Screen) -> Wording {
   expect argument.mark.name == mark
   expect argument.fits.has(cell) and argument.fits.size == 1 + number_of(others)
   expect screen.starred == argument.stars
-  argument.wording
+  argument
 }
 
 // Checks the reply to `spots`.
@@ -53,7 +59,7 @@ fn near_sample(screen: Screen, cell: Cell, reason: Str) -> Argument? {
     )
   )
   fits = open(screen).filter(other => gap(sample.cell, other) < sample.band)
-  Argument { wording: :near_sample, mark: :hollow, fits }
+  Argument { wording: :near_sample, name: "the cells near {called(sample)}", mark: :hollow, fits }
 }
 
 fn area_complete(screen: Screen, cell: Cell, reason: Str) -> Argument? {
@@ -65,7 +71,7 @@ fn area_complete(screen: Screen, cell: Cell, reason: Str) -> Argument? {
   if not says(reason, wanted) { return none }
   expect stars.size == screen.puzzle.area
   fits = open(screen).filter(other => stars.all(star => gap(star, other) > band - 1))
-  Argument { wording: :area_complete, mark: :rock, fits, stars }
+  Argument { wording: :area_complete, name: "the whole of band {band}", mark: :rock, fits, stars }
 }
 
 fn sample_wall(screen: Screen, cell: Cell, reason: Str) -> Argument? {
@@ -76,7 +82,12 @@ fn sample_wall(screen: Screen, cell: Cell, reason: Str) -> Argument? {
     )
   )
   expect walls(screen, sample) == [cell]
-  Argument { wording: :sample_wall, mark: :rock, fits: [cell] }
+  Argument {
+    wording: :sample_wall,
+    name: "the wall of {called(sample)}",
+    mark: :rock,
+    fits: [cell],
+  }
 }
 
 fn found_wall(screen: Screen, cell: Cell, reason: Str) -> Argument? {
@@ -88,7 +99,7 @@ fn found_wall(screen: Screen, cell: Cell, reason: Str) -> Argument? {
       + "so it {needs_rock(band, cell)}",
   )
   expect is_ringed(screen, center) and walls(screen, Sample { cell: center, band }) == [cell]
-  Argument { wording: :found_wall, mark: :rock, fits: [cell] }
+  Argument { wording: :found_wall, name: "the wall of {center.name()}", mark: :rock, fits: [cell] }
 }
 
 fn inward(screen: Screen, cell: Cell, reason: Str) -> Argument? {
@@ -115,7 +126,13 @@ fn inward(screen: Screen, cell: Cell, reason: Str) -> Argument? {
       + "to be rock.",
   )
   fits = open(screen).filter(other => stars.all(star => gap(star, other) < band))
-  Argument { wording: :inward, mark: :hollow, fits, stars }
+  Argument {
+    wording: :inward,
+    name: "the way inward from {called(sample)}",
+    mark: :hollow,
+    fits,
+    stars,
+  }
 }
 
 fn needs_room(screen: Screen, cell: Cell, reason: Str) -> Argument? {
@@ -128,9 +145,11 @@ fn needs_room(screen: Screen, cell: Cell, reason: Str) -> Argument? {
   fits = open(screen).filter(
     other => stars.count(star => gap(star, other) >= screen.puzzle.innermost) < screen.puzzle.area
   )
-  Argument { wording: :needs_room, mark: :hollow, fits, stars }
+  name = "the room for band {screen.puzzle.innermost}"
+  Argument { wording: :needs_room, name, mark: :hollow, fits, stars }
 }
 
+fn called(sample: Sample) -> Text { "the {sample.band} at {sample.cell.name()}" }
 fn says(text: Str, pattern: Str) -> Bool { blanks(text, pattern) is not none }
 
 fn needs_rock(steps: Int, cell: Cell) -> Text {

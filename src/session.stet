@@ -21,6 +21,7 @@ const rules = """
   """
 
 const solved = "Solved! Type new for another stone, or quit."
+const already_solved = "This stone is solved. Type new for another."
 
 pub type Session { game: Game, in_color: Bool }
 
@@ -43,6 +44,7 @@ pub fn Session.respond(edit self, line: Str, spare_seed: u64) -> Text? {
     :mark(cells, mark) => @mark(cells, mark)
     :undo => if @game.undo() { @view() } else { "There's nothing to undo." }
     :hint => @hint()
+    :nudge => @nudge()
     :spots => @spots()
     :check => @check()
     :reveal => @picture()
@@ -77,7 +79,7 @@ fn Session.hint(edit self) -> Text {
   }
 
   wrong = @game.wrong_cells()
-  given = @game.take_hint() else return "This stone is solved. Type new for another."
+  given = @game.take_hint() else return already_solved
   var text = ""
   if not wrong.is_empty() {
     names = wrong.map(cell => cell.name()).join(", ")
@@ -88,6 +90,12 @@ fn Session.hint(edit self) -> Text {
   text
     + paragraph(given.explanation)
     + @view(Highlights { pointed: given.cell, starred: given.starred })
+}
+
+fn Session.nudge(self) -> Text {
+  if not @game.wrong_cells().is_empty() { return @check() }
+  deduction = deduce.next(@game.puzzle(), @game.marks) else return already_solved
+  "Think about {hint.name_of(@game.puzzle(), deduction.reason)}."
 }
 
 fn Session.spots(self) -> Text {

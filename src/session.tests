@@ -41,7 +41,7 @@ test "the rules can be read again, and each command in the help is understood" {
   var session = Session(:small, 1)
   expect session.greeting().starts_with(session.say("rules") + "\n\nA small stone")
   (commands, _) = session.say(each("help", "?")).cut_text("\n\n")
-  expect commands.lines().size == 12
+  expect commands.lines().size == 13
   for line in commands.lines() {
     word = line.cut(' ').0
     reply = session.respond(if line.contains("CELLS") { "{word} a1" } else { word }, 1)
@@ -75,6 +75,16 @@ test "a hint clears wrong marks first, and undo brings them back" {
   expect session.say("undo") == before
 }
 
+test "a nudge names the next deduction, or counts the wrong marks" {
+  var session = Session(:small, 1)
+  expect session.say("nudge") == "Think about the cells near the 2 at C3."
+  _ = session.say("hollow c3+1 c4+1 c6+1")
+  expect session.say("nudge") == "Think about the way inward from the 2 at C3."
+  with_rock = session.say("rock d1")
+  expect session.say("nudge") == "1 mark is wrong."
+  expect session.say("show") == with_rock
+}
+
 test "spots follow the solver's marks, even wrong ones" {
   var session = Session(:small, 1)
   expect session.say("spots").contains(" 5  .  .  .* .* .* .* .  1")
@@ -106,9 +116,12 @@ fn Session.mark_some(edit self, hollow_chance: F64, rock_chance: F64, edit rng: 
 fn Session.doubt_every_hint(edit self) -> Set<Wording> {
   var wordings = Set<Wording>()
   while not @game.is_solved() {
+    nudge = @say("nudge")
     screen = read_screen(@say("hint"))
     expect screen.puzzle == @game.puzzle() and screen.marks == @game.marks
-    wordings.add(expect_true_hint(screen))
+    argument = expect_true_hint(screen)
+    expect nudge == "Think about {argument.name}."
+    wordings.add(argument.wording)
   }
 
   wordings
@@ -153,6 +166,7 @@ type Move =
   | mark_the_rock
   | undo
   | hint
+  | nudge
   | check
   | reveal
   | blank
@@ -264,6 +278,16 @@ fn Model.play(edit self, edit session: Session, move: Move) {
       }
     }
     :hint => @expect_hint(session.say("hint"))
+    :nudge => {
+      reply = session.say("nudge")
+      if @marks == @answer {
+        expect reply == session.say("hint")
+      } else if @wrong().is_empty() {
+        expect reply.starts_with("Think about the ") and reply.lines().size == 1
+      } else {
+        expect reply == session.say("check")
+      }
+    }
     :check => {
       count = @wrong().size
       expect session.say("check").cut(' ').0 == if count == 0 { "No" } else { "{count}" }
@@ -284,7 +308,7 @@ test "a session agrees with a plain model, line by line" (seed: u64, moves: List
   var model = Model { answer, samples, marks: Map.of(samples, cell => (cell, Mark.hollow)) }
 
   // Every game is played to its end, and then taken all the way back.
-  for move in moves + [:blank, :mark_the_hollow, :mark_the_rock, :hint] {
+  for move in moves + [:blank, :mark_the_hollow, :mark_the_rock, :hint, :nudge] {
     model.play(edit session, move)
   }
 
