@@ -2,13 +2,14 @@
 import printf
 import ./generate { StoneSize }
 import ./grid { Cell, Grid, rectangle }
+import ./hint { Extent }
 import ./puzzle { Mark }
 
 pub type Command =
   | mark(List<Cell>, Mark?)
   | new(StoneSize?, u64?)
   | undo
-  | hint
+  | hint(Extent)
   | nudge
   | spots
   | check
@@ -26,6 +27,7 @@ pub const help = """
   clear CELLS        (c) remove their marks
   undo               (u) take back the last change
   hint               explain one forced cell, and mark it
+  hint all           the same, but mark every cell that its reason forces
   nudge              only name the deduction that hint would use
   spots              star the cells where the innermost band could still lie
   check              count the wrong marks
@@ -52,7 +54,8 @@ pub fn parse(line: Str, grid: Grid, open: [Cell]) -> Command {
     ["clear" | "c", ..] => :mark(parse_cells(words[1..], grid, open), none)
     ["new", ..] => parse_new(words[1..])
     ["undo" | "u"] => :undo
-    ["hint"] => :hint
+    ["hint"] => :hint(:one_cell)
+    ["hint", "all"] => :hint(:all_cells)
     ["nudge"] => :nudge
     ["spots"] => :spots
     ["check"] => :check

@@ -29,6 +29,8 @@ test "a line with any wrong word is refused whole" {
     "h a1+",
     "h a1+-1",
     "undo 2",
+    "hint all 2",
+    "nudge a1",
     "new huge",
     "new 1 2",
   )

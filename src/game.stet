@@ -1,7 +1,7 @@
 // A puzzle in play: the solver's marks, and how they compare with the stone.
 import ./generate { Specimen }
 import ./grid { Cell }
-import ./hint { Hint }
+import ./hint { Extent, Hint }
 import ./puzzle { Mark, Marks, Puzzle, marks_agree }
 
 pub type Game {
@@ -60,9 +60,9 @@ pub fn Game.mark(edit self, cells: [Cell], mark: Mark?) -> Bool {
   true
 }
 
-// Clears any wrong marks, since a hint can't build on them, and then marks one forced cell. Returns
-// none if the puzzle is already solved.
-pub fn Game.take_hint(edit self) -> Hint? {
+// Clears any wrong marks, since a hint can't build on them, and then marks one forced cell, or all
+// those of its deduction. Returns none if the puzzle is already solved.
+pub fn Game.take_hint(edit self, extent: Extent) -> Hint? {
   // There's always a hint, and it's for a cell that didn't have its right mark yet.
   claim (result is none) == (old self).is_solved()
   claim if result is some(given) {
@@ -77,11 +77,11 @@ pub fn Game.take_hint(edit self) -> Hint? {
     @marks.get(given.cell) == given.mark and marks_agree(@marks, @specimen.stone.bands)
   }
 
-  // Its reason and its stars rest on the marks that it leaves, apart from its own.
+  // Its reason, its cells and its stars rest on the marks that it leaves, apart from its own.
   claim if result is some(given) {
     any others: Marks {
       hint.has_a_reason(@specimen.puzzle, others, given) and every cell: Cell {
-        others.get(cell) == if cell == given.cell { none } else { @marks.get(cell) }
+        others.get(cell) == if given.marks(extent, cell) { none } else { @marks.get(cell) }
       }
     }
   }
@@ -89,7 +89,9 @@ pub fn Game.take_hint(edit self) -> Hint? {
   // It changes nothing else but the wrong marks, and one undo takes it all back.
   claim if result is some(given) {
     identical(@earlier_marks, old @earlier_marks + [old @marks]) and every cell: Cell {
-      if cell != given.cell {
+      if given.marks(extent, cell) {
+        @marks.get(cell) == given.mark
+      } else {
         @marks.get(cell) == if (old self).is_wrong(cell) { none } else { (old @marks).get(cell) }
       }
     }
@@ -113,7 +115,11 @@ pub fn Game.take_hint(edit self) -> Hint? {
   var marks = @right_marks()
   next =
     hint.find(@specimen.puzzle, marks) else panic("more right marks never stall the deductions")
-  marks[next.cell] = next.mark
+  match extent {
+    :one_cell => marks[next.cell] = next.mark
+    :all_cells => for cell in next.forced { marks[cell] = next.mark }
+  }
+
   @earlier_marks.push(replace(edit @marks, marks))
   next
 }

@@ -4,15 +4,27 @@ import ./grid { Cell, distance }
 import ./puzzle { Mark, Marks, Puzzle, Sample }
 import ./stone { Bands }
 
-// The board stars the spots that the explanation speaks of.
-pub data Hint { cell: Cell, mark: Mark, explanation: Text, starred: List<Cell> }
+pub data Hint {
+  cell: Cell,
+  mark: Mark,
+  explanation: Text,
+  starred: List<Cell>,  // The spots that the explanation speaks of.
+  forced: List<Cell>,   // This cell, and the others that the same goes for.
+}
+
+// How much of its deduction a hint marks.
+pub type Extent = one_cell | all_cells
+
+pub spec fn Hint.marks(self, extent: Extent, cell: Cell) -> Bool {
+  if extent == :all_cells { @forced.has(cell) } else { cell == @cell }
+}
 
 // A hint is worked out from the clues and the marks alone. It never sees the stone.
 pub fn find(puzzle: Puzzle, marks: Marks) -> Hint? {
   proved require any bands: Bands { deduce.fits(puzzle, marks, bands) }
   claim every bands: Bands {
     if result is some(hint) and deduce.fits(puzzle, marks, bands) {
-      bands.has(hint.cell) == (hint.mark == :hollow)
+      every cell in hint.forced { bands.has(cell) == (hint.mark == :hollow) }
     }
   }
 
@@ -26,7 +38,13 @@ pub fn find(puzzle: Puzzle, marks: Marks) -> Hint? {
   starred = spots_behind(puzzle, marks, deduction)
   proof deduce.reason_is_on_the_grid(puzzle, marks, deduction.reason, deduction.cells[0])
   explanation = explain(puzzle, deduction, starred)
-  Hint { cell: deduction.cells[0], mark: deduction.mark, explanation, starred }
+  Hint {
+    cell: deduction.cells[0],
+    mark: deduction.mark,
+    explanation,
+    starred,
+    forced: deduction.cells,
+  }
 }
 
 pub fn name_of(puzzle: Puzzle, reason: Reason) -> Text {
@@ -45,10 +63,11 @@ pub fn explain_spots(puzzle: Puzzle) -> Text {
     + "from any rock, {puzzle.reach()} from a sample of 1, and so on."
 }
 
-// Some reason is true of the hint's cell, and the hint has just that reason's stars.
+// Some reason is true of the hint's cell, and the hint has just that reason's cells and stars.
 pub spec fn has_a_reason(puzzle: Puzzle, marks: Marks, hint: Hint) -> Bool {
   any reason: Reason {
     deduce.applies(puzzle, marks, reason, hint.cell)
+      and deduce.are_the_forced(puzzle, marks, reason, hint.forced)
       and are_the_stars(puzzle, marks, reason, hint.starred)
   }
 }

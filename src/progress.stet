@@ -14,10 +14,14 @@ pub spec fn applies(puzzle: Puzzle, marks: Marks, reason: Reason, cell: Cell) ->
   }
 }
 
+pub spec fn are_the_forced(puzzle: Puzzle, marks: Marks, reason: Reason, cells: [Cell]) -> Bool {
+  every cell: Cell { cells.has(cell) == applies(puzzle, marks, reason, cell) }
+}
+
 pub spec fn is_justified(puzzle: Puzzle, marks: Marks, deduction: Deduction) -> Bool {
   deduction.cells.size > 0
     and (deduction.mark == :rock) == (deduction.reason is :area_complete | :last_wall(_))
-    and every cell in deduction.cells { applies(puzzle, marks, deduction.reason, cell) }
+    and are_the_forced(puzzle, marks, deduction.reason, deduction.cells)
 }
 
 pub spec fn is_stalled(puzzle: Puzzle, marks: Marks) -> Bool {

@@ -6,7 +6,7 @@ import ./deduce
 import ./game { Game }
 import ./generate { Specimen, StoneSize }
 import ./grid { Cell }
-import ./hint
+import ./hint { Extent }
 import ./puzzle { Mark }
 import ./slice
 
@@ -43,7 +43,7 @@ pub fn Session.respond(edit self, line: Str, spare_seed: u64) -> Text? {
   match asked {
     :mark(cells, mark) => @mark(cells, mark)
     :undo => if @game.undo() { @view() } else { "There's nothing to undo." }
-    :hint => @hint()
+    :hint(extent) => @hint(extent)
     :nudge => @nudge()
     :spots => @spots()
     :check => @check()
@@ -66,7 +66,7 @@ fn Session.mark(edit self, cells: [Cell], mark: Mark?) -> Text {
   }
 }
 
-fn Session.hint(edit self) -> Text {
+fn Session.hint(edit self, extent: Extent) -> Text {
   // The hint's words come with a grid that points to its cell, and has its stars.
   claim Game.take_hint.calls.size == 1
   claim every Game.take_hint returned taken {
@@ -79,7 +79,7 @@ fn Session.hint(edit self) -> Text {
   }
 
   wrong = @game.wrong_cells()
-  given = @game.take_hint() else return already_solved
+  given = @game.take_hint(extent) else return already_solved
   var text = ""
   if not wrong.is_empty() {
     names = wrong.map(cell => cell.name()).join(", ")

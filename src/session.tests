@@ -41,7 +41,7 @@ test "the rules can be read again, and each command in the help is understood" {
   var session = Session(:small, 1)
   expect session.greeting().starts_with(session.say("rules") + "\n\nA small stone")
   (commands, _) = session.say(each("help", "?")).cut_text("\n\n")
-  expect commands.lines().size == 13
+  expect commands.lines().size == 14
   for line in commands.lines() {
     word = line.cut(' ').0
     reply = session.respond(if line.contains("CELLS") { "{word} a1" } else { word }, 1)
@@ -73,6 +73,22 @@ test "a hint clears wrong marks first, and undo brings them back" {
   before = session.say("hollow a1 h8")
   expect session.say("hint") == "First I've cleared 2 wrong marks: A1, H8.\n{untouched.say("hint")}"
   expect session.say("undo") == before
+}
+
+test "hint all clears wrong marks, marks its whole deduction, and is one change" {
+  var session = Session(:small, 1), by_hand = Session(:small, 1)
+  before = session.say("rock d1")
+  screen = read_screen(session.say("hint all"))
+  expect screen.above.starts_with("First I've cleared 1 wrong mark: D1. C2 is hollow. ")
+  expect screen.marks == read_screen(by_hand.say("hollow c2 b3 d3")).marks and screen.left == 54
+  expect session.say("undo") == before
+}
+
+test "the twelfth hint all solves the first stone" {
+  var session = Session(:small, 1)
+  for _ in 0..11 { expect not session.say("hint all").contains("Solved!") }
+  expect session.say("hint all").ends_with("{session.say("reveal")}\n\n{solved}")
+  expect session.say("hint all") == session.say("hint")
 }
 
 test "a nudge names the next deduction, or counts the wrong marks" {
@@ -166,6 +182,7 @@ type Move =
   | mark_the_rock
   | undo
   | hint
+  | hint_all
   | nudge
   | check
   | reveal
@@ -226,9 +243,10 @@ fn Model.expect_marked(edit self, reply: Str, cells: [Cell], mark: Mark?) {
   }
 }
 
-fn Model.expect_hint(edit self, reply: Str) {
+// The model reads the plain hint, which `hint all` has to match in all but its marks.
+fn Model.expect_hint(edit self, reply: Str, reply_to_all: Str? = none) {
   if @marks == @answer {
-    expect reply.starts_with("This stone is solved.")
+    expect reply.starts_with("This stone is solved.") and (reply_to_all else reply) == reply
     return
   }
 
@@ -243,13 +261,19 @@ fn Model.expect_hint(edit self, reply: Str) {
   }
 
   screen = read_screen(hint else panic("no hint follows the wrong marks"))
-  _ = expect_true_hint(screen)
+  argument = expect_true_hint(screen)
   @history.push(@marks)
   @marks.retain((cell, _) => not wrong.has(cell))
   cell = screen.pointed[0]
   expect not @marks.has(cell)
   @marks[cell] = @answer[cell]
-  @expect_shown(reply)
+  if reply_to_all is some(whole) {
+    (one, all) = (read_screen(reply), read_screen(whole))
+    expect all.above == one.above and all.pointed == one.pointed and all.starred == one.starred
+    for forced in argument.fits { @marks[forced] = @answer[forced] }
+  }
+
+  @expect_shown(reply_to_all else reply)
 }
 
 fn Model.play(edit self, edit session: Session, move: Move) {
@@ -278,6 +302,10 @@ fn Model.play(edit self, edit session: Session, move: Move) {
       }
     }
     :hint => @expect_hint(session.say("hint"))
+    :hint_all => {
+      var twin = copy session
+      @expect_hint(twin.say("hint"), session.say("hint all"))
+    }
     :nudge => {
       reply = session.say("nudge")
       if @marks == @answer {
@@ -308,7 +336,7 @@ test "a session agrees with a plain model, line by line" (seed: u64, moves: List
   var model = Model { answer, samples, marks: Map.of(samples, cell => (cell, Mark.hollow)) }
 
   // Every game is played to its end, and then taken all the way back.
-  for move in moves + [:blank, :mark_the_hollow, :mark_the_rock, :hint, :nudge] {
+  for move in moves + [:blank, :mark_the_hollow, :mark_the_rock, :hint, :hint_all, :nudge] {
     model.play(edit session, move)
   }
 
