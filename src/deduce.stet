@@ -40,6 +40,19 @@ pub fn next(puzzle: Puzzle, marks: Marks) -> Deduction? {
     else area_needs_room(puzzle, open, spots)
 }
 
+// Returns every deduction that marks an open cell, easiest first, so the first is the next.
+pub fn all(puzzle: Puzzle, marks: Marks) -> List<Deduction> {
+  open = puzzle.open_cells(marks)
+  spots = find_spots(puzzle, marks)
+  found = found_among(puzzle, marks, spots)
+  outcomes = puzzle.samples.map(sample => near_to(open, sample))
+    + [area_complete(puzzle, open, found)]
+    + known_bands(puzzle, found).map(sample => wall_of(puzzle, marks, sample))
+    + puzzle.samples.map(sample => inward_from(puzzle, open, spots, sample))
+    + [area_needs_room(puzzle, open, spots)]
+  outcomes.filter_map(outcome => outcome)
+}
+
 // Says whether the deductions alone mark every cell.
 pub fn can_finish(puzzle: Puzzle) -> Bool {
   claim if result { has_at_most_one_answer(puzzle) }
@@ -144,13 +157,16 @@ fn near_sample(puzzle: Puzzle, open: [Cell]) -> Deduction? {
   }
 
   for sample in puzzle.samples {
-    cells = open.filter(cell => sample.cell.steps_to(cell) < sample.band)
-    if not cells.is_empty() {
-      return Deduction { cells, mark: :hollow, reason: :near_sample(sample) }
-    }
+    if near_to(open, sample) is some(deduction) { return deduction }
   }
 
   none
+}
+
+fn near_to(open: [Cell], sample: Sample) -> Deduction? {
+  cells = open.filter(cell => sample.cell.steps_to(cell) < sample.band)
+  if cells.is_empty() { return none }
+  Deduction { cells, mark: :hollow, reason: :near_sample(sample) }
 }
 
 fn area_complete(puzzle: Puzzle, open: [Cell], found: [Cell]) -> Deduction? {
@@ -158,7 +174,6 @@ fn area_complete(puzzle: Puzzle, open: [Cell], found: [Cell]) -> Deduction? {
   Deduction { cells: open, mark: :rock, reason: :area_complete }
 }
 
-// A cell that's been found to be in the innermost band is as good as a sample.
 fn last_wall(puzzle: Puzzle, marks: Marks, found: [Cell]) -> Deduction? {
   claim every bands: Bands {
     if fits(puzzle, marks, bands) and found_rightly(puzzle, marks, found, bands) {
@@ -170,14 +185,21 @@ fn last_wall(puzzle: Puzzle, marks: Marks, found: [Cell]) -> Deduction? {
     misses_nothing(puzzle, marks, result, reason => reason is :last_wall(_))
   }
 
-  known = puzzle.samples + found.map(cell => Sample { cell, band: puzzle.innermost })
-  for sample in known {
-    if last_wall_of(puzzle, marks, sample) is some(cell) {
-      return Deduction { cells: [cell], mark: :rock, reason: :last_wall(sample) }
-    }
+  for sample in known_bands(puzzle, found) {
+    if wall_of(puzzle, marks, sample) is some(deduction) { return deduction }
   }
 
   none
+}
+
+// A cell that's been found to be in the innermost band is as good as a sample.
+fn known_bands(puzzle: Puzzle, found: [Cell]) -> List<Sample> {
+  puzzle.samples + found.map(cell => Sample { cell, band: puzzle.innermost })
+}
+
+fn wall_of(puzzle: Puzzle, marks: Marks, sample: Sample) -> Deduction? {
+  cell = try last_wall_of(puzzle, marks, sample)
+  Deduction { cells: [cell], mark: :rock, reason: :last_wall(sample) }
 }
 
 fn last_wall_of(puzzle: Puzzle, marks: Marks, sample: Sample) -> Cell? {
@@ -193,7 +215,8 @@ fn last_wall_of(puzzle: Puzzle, marks: Marks, sample: Sample) -> Cell? {
     (result == cell) == (is_open(puzzle, marks, cell) and is_last_wall(marks, sample, cell))
   }
 
-  walls = sample.cell.diamond(sample.band).filter(cell => marks.get(cell) != :hollow)
+  walls = sample.cell.diamond(sample.band)
+    .filter(cell => sample.cell.steps_to(cell) == sample.band and marks.get(cell) != :hollow)
   [wall] = walls else return none
   if puzzle.grid.has(wall) and not marks.has(wall) { wall } else { none }
 }
@@ -214,13 +237,16 @@ fn on_way_inward(puzzle: Puzzle, open: [Cell], spots: [Cell]) -> Deduction? {
   }
 
   for sample in puzzle.samples {
-    cells = in_reach_of_all(puzzle, open, spots_inward_of(puzzle, spots, sample))
-    if not cells.is_empty() {
-      return Deduction { cells, mark: :hollow, reason: :on_way_inward(sample) }
-    }
+    if inward_from(puzzle, open, spots, sample) is some(deduction) { return deduction }
   }
 
   none
+}
+
+fn inward_from(puzzle: Puzzle, open: [Cell], spots: [Cell], sample: Sample) -> Deduction? {
+  cells = in_reach_of_all(puzzle, open, spots_inward_of(puzzle, spots, sample))
+  if cells.is_empty() { return none }
+  Deduction { cells, mark: :hollow, reason: :on_way_inward(sample) }
 }
 
 fn in_reach_of_all(puzzle: Puzzle, cells: [Cell], ends: [Cell]) -> List<Cell> {

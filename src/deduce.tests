@@ -1,7 +1,13 @@
+import random
 import ./drawings { marks_of, puzzle_of }
+import ./generate { Specimen }
 
 fn deduced(innermost: Int, area: Int, picture: Str) -> Text {
   deduction = next(puzzle_of(innermost, area, picture), marks_of(picture)) else return "nothing"
+  described(deduction)
+}
+
+fn described(deduction: Deduction) -> Text {
   reason = "{deduction.reason}"
   names = deduction.cells.map(cell => cell.name()).join(" ")
   "{reason.cut('(').0}: {deduction.mark.name} {names}"
@@ -36,4 +42,27 @@ test "the deductions don't guess between two answers" {
   expect deduced(2, 1, "# . . #\n. o o .\n# . . #") == "nothing"
   expect not can_finish(puzzle_of(2, 1, ". . . .\n. . . .\n. . . ."))
   expect can_finish(puzzle_of(2, 1, ". 1 . .\n. . . .\n. . . ."))
+}
+
+test "a wall needs only the cells at its own distance, and not the nearer ones" {
+  picture = ". . o . .\n. o . o .\no . 2 . o\n. o . o .\n. . . . ."
+  made = all(puzzle_of(2, 5, picture), marks_of(picture)).map(described)
+  expect made[..2] == ["near_sample: hollow C2 B3 D3 C4", "last_wall: rock C5"]
+}
+
+test "the first of all the deductions is the next, and each of them is right" (seed: u64) {
+  specimen = Specimen(:small, seed)
+  var marks = specimen.puzzle.first_marks(), rng = random.new(seed)
+  loop {
+    made = all(specimen.puzzle, marks)
+    expect made.first() == next(specimen.puzzle, marks)
+    for deduction in made {
+      expect deduction.cells.all(
+        cell => specimen.stone.bands.has(cell) == (deduction.mark == :hollow)
+      )
+    }
+
+    chosen = rng.choice(made) else break
+    marks[chosen.cells[rng.below(chosen.cells.size)]] = chosen.mark
+  }
 }

@@ -77,8 +77,8 @@ spec fn is_known(puzzle: Puzzle, marks: Marks, sample: Sample) -> Bool {
 }
 
 spec fn is_last_wall(marks: Marks, sample: Sample, cell: Cell) -> Bool {
-  distance(sample.cell, cell) <= sample.band and every other: Cell {
-    if distance(sample.cell, other) <= sample.band and other != cell { marks.get(other) == :hollow }
+  distance(sample.cell, cell) == sample.band and every other: Cell {
+    if distance(sample.cell, other) == sample.band and other != cell { marks.get(other) == :hollow }
   }
 }
 
