@@ -1,7 +1,7 @@
 // Checks a printed hint as a doubting solver would: each thing that it says, against the grid
 // that's printed with it. It sees neither the stone nor the deductions.
 import ./grid { Cell, rectangle }
-import ./puzzle { Mark, Sample }
+import ./puzzle { Mark, Marks, Puzzle, Sample }
 import ./screens { Screen, blanks, cell_of, number_of }
 
 pub type Wording = near_sample | area_complete | sample_wall | found_wall | inward | needs_room
@@ -41,6 +41,25 @@ pub fn expect_true_hint(screen: Screen) -> Argument {
   argument
 }
 
+// Returns every argument that fits an open cell, in the order that hints prefer.
+pub fn possible_arguments(puzzle: Puzzle, marks: Marks) -> List<Argument> {
+  screen = Screen { above: "", puzzle, marks, starred: [], pointed: [], left: 0, below: "" }
+  (band, stars) = (puzzle.innermost, spots(screen))
+  found = cells(screen).filter(center => is_ringed(screen, center))
+
+  var arguments = puzzle.samples.map(sample => near_argument(screen, sample))
+  if found.size == puzzle.area { arguments.push(area_argument(screen, found)) }
+  for sample in puzzle.samples + found.map(cell => Sample { cell, band }) {
+    if walls(screen, sample) is [wall] and puzzle.grid.has(wall) and not marks.has(wall) {
+      arguments.push(wall_argument(screen, sample, wall))
+    }
+  }
+
+  arguments += puzzle.samples.map(sample => inward_argument(screen, sample, stars))
+  arguments.push(room_argument(screen, stars))
+  arguments.filter(argument => not argument.fits.is_empty())
+}
+
 // Checks the reply to `spots`.
 pub fn expect_true_spots(screen: Screen) {
   expect screen.starred == spots(screen) and screen.pointed.is_empty()
@@ -58,6 +77,10 @@ fn near_sample(screen: Screen, cell: Cell, reason: Str) -> Argument? {
         + "and {cell.name()} is only {gap(sample.cell, cell)} step~ away.",
     )
   )
+  near_argument(screen, sample)
+}
+
+fn near_argument(screen: Screen, sample: Sample) -> Argument {
   fits = open(screen).filter(other => gap(sample.cell, other) < sample.band)
   Argument { wording: :near_sample, name: "the cells near {called(sample)}", mark: :hollow, fits }
 }
@@ -70,6 +93,11 @@ fn area_complete(screen: Screen, cell: Cell, reason: Str) -> Argument? {
     + "band within {band - 1} step~, and {cell.name()} is too far from it."
   if not says(reason, wanted) { return none }
   expect stars.size == screen.puzzle.area
+  area_argument(screen, stars)
+}
+
+fn area_argument(screen: Screen, stars: [Cell]) -> Argument {
+  band = screen.puzzle.innermost
   fits = open(screen).filter(other => stars.all(star => gap(star, other) > band - 1))
   Argument { wording: :area_complete, name: "the whole of band {band}", mark: :rock, fits, stars }
 }
@@ -82,12 +110,7 @@ fn sample_wall(screen: Screen, cell: Cell, reason: Str) -> Argument? {
     )
   )
   expect walls(screen, sample) == [cell]
-  Argument {
-    wording: :sample_wall,
-    name: "the wall of {called(sample)}",
-    mark: :rock,
-    fits: [cell],
-  }
+  wall_argument(screen, sample, cell)
 }
 
 fn found_wall(screen: Screen, cell: Cell, reason: Str) -> Argument? {
@@ -99,7 +122,17 @@ fn found_wall(screen: Screen, cell: Cell, reason: Str) -> Argument? {
       + "so it {needs_rock(band, cell)}",
   )
   expect is_ringed(screen, center) and walls(screen, Sample { cell: center, band }) == [cell]
-  Argument { wording: :found_wall, name: "the wall of {center.name()}", mark: :rock, fits: [cell] }
+  wall_argument(screen, Sample { cell: center, band }, cell)
+}
+
+fn wall_argument(screen: Screen, sample: Sample, wall: Cell) -> Argument {
+  (wording, owner) = if screen.puzzle.samples.has(sample) {
+    (Wording.sample_wall, called(sample))
+  } else {
+    (Wording.found_wall, sample.cell.name())
+  }
+
+  Argument { wording, name: "the wall of {owner}", mark: :rock, fits: [wall] }
 }
 
 fn inward(screen: Screen, cell: Cell, reason: Str) -> Argument? {
@@ -108,7 +141,8 @@ fn inward(screen: Screen, cell: Cell, reason: Str) -> Argument? {
     sample => reason.starts_with("Going inward from the {sample.band} at {sample.cell.name()},")
   )
   steps = band - sample.band
-  stars = spots(screen).filter(spot => gap(sample.cell, spot) == steps)
+  argument = inward_argument(screen, sample, spots(screen))
+  stars = argument.stars
   var names = ""
   for at, star in stars {
     if at > 0 {
@@ -125,14 +159,15 @@ fn inward(screen: Screen, cell: Cell, reason: Str) -> Argument? {
       + "{spot_rule(screen)} That leaves only {names} (*), and {cell.name()} is too near {them} "
       + "to be rock.",
   )
+  argument
+}
+
+fn inward_argument(screen: Screen, sample: Sample, all_spots: [Cell]) -> Argument {
+  band = screen.puzzle.innermost
+  stars = all_spots.filter(spot => gap(sample.cell, spot) == band - sample.band)
   fits = open(screen).filter(other => stars.all(star => gap(star, other) < band))
-  Argument {
-    wording: :inward,
-    name: "the way inward from {called(sample)}",
-    mark: :hollow,
-    fits,
-    stars,
-  }
+  name = "the way inward from {called(sample)}"
+  Argument { wording: :inward, name, mark: :hollow, fits, stars }
 }
 
 fn needs_room(screen: Screen, cell: Cell, reason: Str) -> Argument? {
@@ -142,6 +177,10 @@ fn needs_room(screen: Screen, cell: Cell, reason: Str) -> Argument? {
   wanted = "{spot_rule(screen)} That leaves {stars.size} spot~ (*) for it. Rock at {cell.name()} "
     + "would cut them to {spots(with_rock).size}, too few for its area of {screen.puzzle.area}."
   if not says(reason, wanted) { return none }
+  room_argument(screen, stars)
+}
+
+fn room_argument(screen: Screen, stars: [Cell]) -> Argument {
   fits = open(screen).filter(
     other => stars.count(star => gap(star, other) >= screen.puzzle.innermost) < screen.puzzle.area
   )
