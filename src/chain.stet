@@ -54,7 +54,8 @@ fn deduction_by(puzzle: Puzzle, marks: Marks, reason: Reason) -> Deduction? {
   deduce.all(puzzle, marks).first_where(deduction => deduction.reason == reason)
 }
 
-fn marked(take marks: Marks, deduction: Deduction) -> Marks {
-  for cell in deduction.cells { marks[cell] = deduction.mark }
-  marks
+fn marked(marks: Marks, deduction: Deduction) -> Marks {
+  var later = marks
+  for cell in deduction.cells { later[cell] = deduction.mark }
+  later
 }

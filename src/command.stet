@@ -11,6 +11,7 @@ pub type Command =
   | undo
   | hint(Extent)
   | nudge
+  | why(Cell, u64?)
   | spots
   | check
   | reveal
@@ -29,6 +30,8 @@ pub const help = """
   hint               explain one forced cell, and mark it
   hint all           the same, but mark every cell that its reason forces
   nudge              only name the deduction that hint would use
+  why CELL           outline the deductions that settle that cell
+  why CELL N         explain deduction N of that outline
   spots              star the cells where the innermost band could still lie
   check              count the wrong marks
   reveal             give up, and see the stone
@@ -53,6 +56,7 @@ pub fn parse(line: Str, grid: Grid, open: [Cell]) -> Command {
     ["rock" | "r", ..] => :mark(parse_cells(words[1..], grid, open), :rock)
     ["clear" | "c", ..] => :mark(parse_cells(words[1..], grid, open), none)
     ["new", ..] => parse_new(words[1..])
+    ["why", ..] => parse_why(words[1..], grid)
     ["undo" | "u"] => :undo
     ["hint"] => :hint(:one_cell)
     ["hint", "all"] => :hint(:all_cells)
@@ -72,15 +76,17 @@ fn parse_cells(words: [Str], grid: Grid, open: [Cell]) -> List<Cell> {
   if words.is_empty() { fail BadCommand { message: "Which cells? {cell_advice}" } }
   var cells = List<Cell>()
   for word in words {
-    cells += cells_named(word, grid, open) else fail BadCommand {
-      message: "I can't find {printf.replace_control_chars(word)} on this grid. {cell_advice}",
-    }
+    cells += cells_named(word, grid, open) else fail not_on_grid(word, cell_advice)
   }
 
   cells
 }
 
 const cell_advice = "Name them like c4, a1-c2, d5+2 or rest."
+
+fn not_on_grid(word: Str, advice: Str) -> BadCommand {
+  BadCommand { message: "I can't find {printf.replace_control_chars(word)} on this grid. {advice}" }
+}
 
 fn cells_named(word: Str, grid: Grid, open: [Cell]) -> List<Cell>? {
   if word == "rest" { return open }
@@ -93,6 +99,20 @@ fn cells_named(word: Str, grid: Grid, open: [Cell]) -> List<Cell>? {
   steps = try (digits else "0").to_u64()
   grid.cells().filter(cell => center.steps_to(cell) <= steps)
 }
+
+fn parse_why(words: [Str], grid: Grid) -> Command {
+  [name, ..] = words else fail BadCommand { message: "Which cell? {why_advice}" }
+  cell = grid.cell_named(name) else fail not_on_grid(name, why_advice)
+  match words {
+    [_] => :why(cell, none)
+    [_, digits] if digits.to_u64() is some(number) => :why(cell, number)
+    else => fail BadCommand {
+      message: "Only a deduction's number can follow the cell, as in: why c4 2",
+    }
+  }
+}
+
+const why_advice = "Give why just one cell, as in: why c4"
 
 fn parse_new(words: [Str]) -> Command {
   match words {

@@ -14,6 +14,8 @@ expect marked("c b2-a1") == "clear A1 B1 A2 B2"
 expect marked("h a1+1 rest") == "hollow A1 B1 A2 C2"
 expect marked("h a1+18446744073709551615") == "hollow A1 B1 C1 A2 B2 C2"
 expect parsed("") == :show
+expect parsed("WHY b1") == :why(Cell { column: 1, row: 0 }, none)
+expect parsed("why b1 3") == :why(Cell { column: 1, row: 0 }, 3)
 expect parsed("new") == :new(none, none)
 expect parsed("new large") == :new(:large, none)
 expect parsed("new 7") == :new(none, 7)
@@ -31,6 +33,10 @@ test "a line with any wrong word is refused whole" {
     "undo 2",
     "hint all 2",
     "nudge a1",
+    "why a1+0",
+    "why a1 -1",
+    "why a1 1 1",
+    "why a1 99999999999999999999",
     "new huge",
     "new 1 2",
   )
@@ -38,6 +44,6 @@ test "a line with any wrong word is refused whole" {
 }
 
 test "a word that's quoted back can't drive the terminal" {
-  message = marked("h \u{1b}[2J") catch e { e.message }
+  message = marked("{each("h", "why")} \u{1b}[2J") catch e { e.message }
   expect message.starts_with("I can't find") and not message.contains("\u{1b}")
 }

@@ -1,4 +1,5 @@
 // A puzzle in play: the solver's marks, and how they compare with the stone.
+import ./chain { Link }
 import ./generate { Specimen }
 import ./grid { Cell }
 import ./hint { Extent, Hint }
@@ -122,6 +123,17 @@ pub fn Game.take_hint(edit self, extent: Extent) -> Hint? {
 
   @earlier_marks.push(replace(edit @marks, marks))
   next
+}
+
+// Returns a chain that settles the cell, starting from the right marks on the other cells. Returns
+// none for a sample, which needs no deduction.
+pub fn Game.chain_to(self, cell: Cell) -> List<Link>? {
+  require @specimen.puzzle.grid.has(cell)
+
+  if @puzzle().band_sampled_at(cell) is not none { return none }
+  var marks = @right_marks()
+  _ = marks.swap_remove(cell)
+  chain.find(@specimen.puzzle, marks, cell)
 }
 
 fn Game.right_marks(self) -> Marks {

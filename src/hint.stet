@@ -35,16 +35,14 @@ pub fn find(puzzle: Puzzle, marks: Marks) -> Hint? {
   }
 
   deduction = try deduce.next(puzzle, marks)
+  for_cell(puzzle, marks, deduction, deduction.cells[0])
+}
+
+pub fn for_cell(puzzle: Puzzle, marks: Marks, deduction: Deduction, cell: Cell) -> Hint {
   starred = spots_behind(puzzle, marks, deduction)
-  proof deduce.reason_is_on_the_grid(puzzle, marks, deduction.reason, deduction.cells[0])
-  explanation = explain(puzzle, deduction, starred)
-  Hint {
-    cell: deduction.cells[0],
-    mark: deduction.mark,
-    explanation,
-    starred,
-    forced: deduction.cells,
-  }
+  proof deduce.reason_is_on_the_grid(puzzle, marks, deduction.reason, cell)
+  explanation = explain(puzzle, deduction, cell, starred)
+  Hint { cell, mark: deduction.mark, explanation, starred, forced: deduction.cells }
 }
 
 pub fn name_of(puzzle: Puzzle, reason: Reason) -> Text {
@@ -95,14 +93,13 @@ fn spots_behind(puzzle: Puzzle, marks: Marks, deduction: Deduction) -> List<Cell
   }
 }
 
-fn explain(puzzle: Puzzle, deduction: Deduction, spots: [Cell]) -> Text {
-  proved require deduction.cells.size > 0 and puzzle.grid.has(deduction.cells[0])
+fn explain(puzzle: Puzzle, deduction: Deduction, cell: Cell, spots: [Cell]) -> Text {
+  proved require puzzle.grid.has(cell)
   proved require every spot in spots { puzzle.grid.has(spot) }
   proved require deduce.names_a_true_sample(puzzle, deduction.reason)
   proved require if deduction.reason is :on_way_inward(sample) { are_ends(puzzle, sample, spots) }
   claim never panics
 
-  cell = deduction.cells[0]
   why = match deduction.reason {
     :near_sample(sample) => near_sample(cell, sample)
     :area_complete => area_complete(puzzle, cell)

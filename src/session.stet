@@ -1,13 +1,16 @@
 // The conversation with the solver: a line comes in, and a reply goes out.
+part why
+
 import unicode/wrapping
 import ./board { Highlights }
+import ./chain { Link }
 import ./command { Command }
 import ./deduce
 import ./game { Game }
 import ./generate { Specimen, StoneSize }
 import ./grid { Cell }
 import ./hint { Extent }
-import ./puzzle { Mark }
+import ./puzzle { Mark, Puzzle }
 import ./slice
 
 const rules = """
@@ -45,6 +48,7 @@ pub fn Session.respond(edit self, line: Str, spare_seed: u64) -> Text? {
     :undo => if @game.undo() { @view() } else { "There's nothing to undo." }
     :hint(extent) => @hint(extent)
     :nudge => @nudge()
+    :why(cell, number) => @why(cell, number)
     :spots => @spots()
     :check => @check()
     :reveal => @picture()
