@@ -1,7 +1,7 @@
 import random
 import ./puzzle { Marks }
 import ./reasons { Wording, expect_true_hint, expect_true_spots }
-import ./screens { blanks, cell_of, read_screen }
+import ./screens { blanks, cell_of, number_of, read_screen }
 
 fn Session.say(edit self, line: Str) -> Text { @respond(line, 99) else panic("the session ended") }
 
@@ -247,6 +247,67 @@ test "hints are true on any small stone, after any right marks" (seed: u64) {
   _ = session.doubt_every_hint()
 }
 
+fn Session.answer(self) -> Marks {
+  stone = @game.specimen.stone
+  Map.of(
+    stone.grid.cells(),
+    cell => (cell, if stone.bands.has(cell) { Mark.hollow } else { Mark.rock }),
+  )
+}
+
+// Asks why, and checks the opening, each entry and each deduction's hint against the marks.
+fn Session.doubt_why(edit self, cell: Cell) {
+  before = @game
+  answer = @answer()
+  reply = @say("why {cell.name()}")
+  if @game.puzzle().samples.any(sample => sample.cell == cell) {
+    expect reply == "{cell.name()} is a sample, so it's hollow."
+    return
+  }
+
+  var marks = @game.marks.filter((other, mark) => other != cell and answer[other] == mark)
+  var entries = "", last = ""
+  count = number_of(reply.words().list()[4])
+  for number in 1..=count {
+    last = @say("why {cell.name()} {number}")
+    (heading, some(rest)) = last.cut('\n') else panic("only one line: {last}")
+    screen = read_screen(rest)
+    argument = expect_true_hint(screen)
+    listed: List<Cell> = if number == count { [cell] } else { argument.fits }
+    marks[listed[0]] = answer[listed[0]]
+    expect screen.pointed == [listed[0]] and screen.marks == marks and screen.below == ""
+    expect heading == "Deduction {number} of {count}. Your own marks are unchanged."
+
+    for settled in listed { marks[settled] = answer[settled] }
+    names = listed.map(settled => settled.name()).join(", ")
+    label = if argument.mark == :hollow { "Hollow" } else { "Rock" }
+    entries += "{number}. {label}: {names} ({argument.name}) "
+  }
+
+  plural = if count == 1 { "" } else { "s" }
+  var opening = "{cell.name()} is {answer[cell].name}, by {count} deduction{plural}."
+  wrong = @game.marks.filter((other, mark) => answer[other] != mark)
+  if wrong.has(cell) { opening += " Your mark there is wrong." }
+  match wrong.count((other, _) => other != cell) {
+    0 => {}
+    1 => opening += " I've ignored 1 other wrong mark."
+    others => opening += " I've ignored {others} other wrong marks."
+  }
+
+  expect reply.strip_suffix(last)?.replace("\n", " ") == "{opening} {entries}"
+  expect reply.lines().all(line => line.size <= 79)
+  expect @say("why {cell.name()} {count + 1}").lines().size == 1
+  expect @game == before
+}
+
+test "all that why prints is true on each size of stone, whatever the marks" {
+  var session = Session(each(StoneSize.all), 6), rng = random.new(1)
+  session.doubt_why(cell_of("A1"))
+  session.mark_some(0.5, 0.1, edit rng)
+  _ = session.say("hollow a1-d1")
+  for name in ["B1", "E2", "D4", "H8"] { session.doubt_why(cell_of(name)) }
+}
+
 // A plain model of the rules in NOTES.md, for a small stone. It only hears the printed replies.
 type Place = Int where 0 <= it < 8
 type Reach = Int where 0 <= it < 5
@@ -266,6 +327,7 @@ type Move =
   | hint
   | hint_all
   | nudge
+  | why(Place, Place)
   | check
   | reveal
   | blank
@@ -398,6 +460,7 @@ fn Model.play(edit self, edit session: Session, move: Move) {
         expect reply == session.say("check")
       }
     }
+    :why(column, row) => session.doubt_why(Cell { column, row })
     :check => {
       count = @wrong().size
       expect session.say("check").cut(' ').0 == if count == 0 { "No" } else { "{count}" }
@@ -409,16 +472,13 @@ fn Model.play(edit self, edit session: Session, move: Move) {
 
 test "a session agrees with a plain model, line by line" (seed: u64, moves: List<Move>) {
   var session = Session(:small, seed)
-  stone = session.game.specimen.stone
-  answer = Map.of(
-    stone.grid.cells(),
-    cell => (cell, if stone.bands.has(cell) { Mark.hollow } else { Mark.rock }),
-  )
+  answer = session.answer()
   samples = session.game.puzzle().samples.map(sample => sample.cell)
   var model = Model { answer, samples, marks: Map.of(samples, cell => (cell, Mark.hollow)) }
 
   // Every game is played to its end, and then taken all the way back.
-  for move in moves + [:blank, :mark_the_hollow, :mark_the_rock, :hint, :hint_all, :nudge] {
+  for move in moves
+      + [:blank, :mark_the_hollow, :mark_the_rock, :hint, :hint_all, :nudge, :why(3, 3)] {
     model.play(edit session, move)
   }
 
