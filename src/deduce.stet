@@ -42,15 +42,91 @@ pub fn next(puzzle: Puzzle, marks: Marks) -> Deduction? {
 
 // Returns every deduction that marks an open cell, easiest first, so the first is the next.
 pub fn all(puzzle: Puzzle, marks: Marks) -> List<Deduction> {
+  claim every bands: Bands {
+    if fits(puzzle, marks, bands) {
+      every deduction in result { holds_in(deduction, bands) }
+    }
+  }
+
+  claim every deduction in result { is_justified(puzzle, marks, deduction) }
+  claim every reason: Reason, cell: Cell {
+    if applies(puzzle, marks, reason, cell) {
+      any deduction in result { deduction.reason == reason }
+    }
+  }
+
   open = puzzle.open_cells(marks)
   spots = find_spots(puzzle, marks)
   found = found_among(puzzle, marks, spots)
-  outcomes = puzzle.samples.map(sample => near_to(open, sample))
-    + [area_complete(puzzle, open, found)]
-    + known_bands(puzzle, found).map(sample => wall_of(puzzle, marks, sample))
-    + puzzle.samples.map(sample => inward_from(puzzle, open, spots, sample))
-    + [area_needs_room(puzzle, open, spots)]
-  outcomes.filter_map(outcome => outcome)
+  var deductions = List<Deduction>()
+  reasons = reasons_to_try(puzzle, found)
+  for at, reason in reasons {
+    invariant every bands: Bands {
+      if fits(puzzle, marks, bands) {
+        every deduction in deductions { holds_in(deduction, bands) }
+      }
+    }
+
+    invariant every deduction in deductions { is_justified(puzzle, marks, deduction) }
+    invariant every tried in reasons[..at] {
+      is_outcome_of(puzzle, marks, tried, none)
+        or any deduction in deductions { deduction.reason == tried }
+    }
+
+    if attempt(puzzle, marks, open, spots, found, reason) is some(deduction) {
+      deductions.push(deduction)
+    }
+  }
+
+  prove every reason: Reason, cell: Cell {
+    if applies(puzzle, marks, reason, cell) {
+      can_be_tried(puzzle, marks, reason) and reasons.has(reason)
+    }
+  }
+
+  deductions
+}
+
+fn reasons_to_try(puzzle: Puzzle, found: [Cell]) -> List<Reason> {
+  claim every marks: Marks, reason: Reason {
+    if are_the_found(puzzle, marks, found) {
+      result.has(reason) == can_be_tried(puzzle, marks, reason)
+    }
+  }
+
+  puzzle.samples.map(sample => Reason.near_sample(sample))
+    + [Reason.area_complete]
+    + known_bands(puzzle, found).map(sample => Reason.last_wall(sample))
+    + puzzle.samples.map(sample => Reason.on_way_inward(sample))
+    + [Reason.area_needs_room]
+}
+
+fn attempt(
+  puzzle: Puzzle,
+  marks: Marks,
+  open: [Cell],
+  spots: [Cell],
+  found: [Cell],
+  reason: Reason,
+) -> Deduction? {
+  proved require are_the_open(puzzle, marks, open) and are_the_spots(puzzle, marks, spots)
+  proved require are_the_found(puzzle, marks, found) and can_be_tried(puzzle, marks, reason)
+  claim is_outcome_of(puzzle, marks, reason, result)
+  claim every bands: Bands {
+    if fits(puzzle, marks, bands)
+        and covers_innermost(puzzle, spots, bands)
+        and found_rightly(puzzle, marks, found, bands) {
+      holds_in(result, bands)
+    }
+  }
+
+  match reason {
+    :near_sample(sample) => near_to(open, sample)
+    :area_complete => area_complete(puzzle, open, found)
+    :last_wall(sample) => wall_of(puzzle, marks, sample)
+    :on_way_inward(sample) => inward_from(puzzle, open, spots, sample)
+    :area_needs_room => area_needs_room(puzzle, open, spots)
+  }
 }
 
 // Says whether the deductions alone mark every cell.
@@ -164,6 +240,16 @@ fn near_sample(puzzle: Puzzle, open: [Cell]) -> Deduction? {
 }
 
 fn near_to(open: [Cell], sample: Sample) -> Deduction? {
+  claim every puzzle: Puzzle, bands: Bands {
+    if is_answer(puzzle, bands) and puzzle.samples.has(sample) { holds_in(result, bands) }
+  }
+
+  claim every puzzle: Puzzle, marks: Marks {
+    if are_the_open(puzzle, marks, open) and puzzle.samples.has(sample) {
+      is_outcome_of(puzzle, marks, :near_sample(sample), result)
+    }
+  }
+
   cells = open.filter(cell => sample.cell.steps_to(cell) < sample.band)
   if cells.is_empty() { return none }
   Deduction { cells, mark: :hollow, reason: :near_sample(sample) }
@@ -194,10 +280,30 @@ fn last_wall(puzzle: Puzzle, marks: Marks, found: [Cell]) -> Deduction? {
 
 // A cell that's been found to be in the innermost band is as good as a sample.
 fn known_bands(puzzle: Puzzle, found: [Cell]) -> List<Sample> {
+  claim every marks: Marks, sample: Sample {
+    if are_the_found(puzzle, marks, found) { result.has(sample) == is_known(puzzle, marks, sample) }
+  }
+
+  claim every marks: Marks, bands: Bands {
+    if is_answer(puzzle, bands) and found_rightly(puzzle, marks, found, bands) {
+      every sample in result { bands.get(sample.cell) == sample.band }
+    }
+  }
+
   puzzle.samples + found.map(cell => Sample { cell, band: puzzle.innermost })
 }
 
 fn wall_of(puzzle: Puzzle, marks: Marks, sample: Sample) -> Deduction? {
+  claim every bands: Bands {
+    if fits(puzzle, marks, bands) and bands.get(sample.cell) == sample.band {
+      holds_in(result, bands)
+    }
+  }
+
+  claim if is_known(puzzle, marks, sample) {
+    is_outcome_of(puzzle, marks, :last_wall(sample), result)
+  }
+
   cell = try last_wall_of(puzzle, marks, sample)
   Deduction { cells: [cell], mark: :rock, reason: :last_wall(sample) }
 }
@@ -226,8 +332,6 @@ fn on_way_inward(puzzle: Puzzle, open: [Cell], spots: [Cell]) -> Deduction? {
     if is_answer(puzzle, bands) and covers_innermost(puzzle, spots, bands) {
       holds_in(result, bands)
     }
-  } by {
-    hollow_leads_to_a_spot(puzzle, spots, bands)
   }
 
   claim every marks: Marks {
@@ -244,6 +348,24 @@ fn on_way_inward(puzzle: Puzzle, open: [Cell], spots: [Cell]) -> Deduction? {
 }
 
 fn inward_from(puzzle: Puzzle, open: [Cell], spots: [Cell], sample: Sample) -> Deduction? {
+  claim every bands: Bands {
+    if is_answer(puzzle, bands)
+        and covers_innermost(puzzle, spots, bands)
+        and puzzle.samples.has(sample) {
+      holds_in(result, bands)
+    }
+  } by {
+    hollow_leads_to_a_spot(puzzle, spots, bands)
+  }
+
+  claim every marks: Marks {
+    if are_the_open(puzzle, marks, open)
+        and are_the_spots(puzzle, marks, spots)
+        and puzzle.samples.has(sample) {
+      is_outcome_of(puzzle, marks, :on_way_inward(sample), result)
+    }
+  }
+
   cells = in_reach_of_all(puzzle, open, spots_inward_of(puzzle, spots, sample))
   if cells.is_empty() { return none }
   Deduction { cells, mark: :hollow, reason: :on_way_inward(sample) }
@@ -267,7 +389,7 @@ fn area_needs_room(puzzle: Puzzle, open: [Cell], spots: [Cell]) -> Deduction? {
 
   claim every marks: Marks {
     if are_the_open(puzzle, marks, open) and are_the_spots(puzzle, marks, spots) {
-      misses_nothing(puzzle, marks, result, reason => reason is :area_needs_room)
+      is_outcome_of(puzzle, marks, :area_needs_room, result)
     }
   }
 

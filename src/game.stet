@@ -3,7 +3,7 @@ import ./chain { Link }
 import ./generate { Specimen }
 import ./grid { Cell }
 import ./hint { Extent, Hint }
-import ./puzzle { Mark, Marks, Puzzle, marks_agree }
+import ./puzzle { Mark, Marks, Puzzle, mark_all, marks_agree }
 
 pub type Game {
   pub readonly specimen: Specimen,
@@ -118,7 +118,7 @@ pub fn Game.take_hint(edit self, extent: Extent) -> Hint? {
     hint.find(@specimen.puzzle, marks) else panic("more right marks never stall the deductions")
   match extent {
     :one_cell => marks[next.cell] = next.mark
-    :all_cells => for cell in next.forced { marks[cell] = next.mark }
+    :all_cells => mark_all(edit marks, next.forced, next.mark)
   }
 
   @earlier_marks.push(replace(edit @marks, marks))
@@ -129,6 +129,17 @@ pub fn Game.take_hint(edit self, extent: Extent) -> Hint? {
 // none for a sample, which needs no deduction.
 pub fn Game.chain_to(self, cell: Cell) -> List<Link>? {
   require @specimen.puzzle.grid.has(cell)
+  claim (result is not none) == can_be_marked(@specimen.puzzle, cell)
+  claim if result is some(links) {
+    links.size > 0
+      and chain.is_chain(@specimen.puzzle, links[0].marks, links, cell)
+      and chain.has_no_spare(@specimen.puzzle, links[0].marks, chain.reasons_of(links), cell)
+      and chain.is_short_if_possible(@specimen.puzzle, links[0].marks, links.size, cell)
+      and every other: Cell {
+        links[0].marks.get(other)
+          == if other == cell or @is_wrong(other) { none } else { @marks.get(other) }
+      }
+  }
 
   if @puzzle().band_sampled_at(cell) is not none { return none }
   var marks = @right_marks()

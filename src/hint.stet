@@ -39,6 +39,12 @@ pub fn find(puzzle: Puzzle, marks: Marks) -> Hint? {
 }
 
 pub fn for_cell(puzzle: Puzzle, marks: Marks, deduction: Deduction, cell: Cell) -> Hint {
+  proved require any bands: Bands { deduce.fits(puzzle, marks, bands) }
+  proved require deduce.is_justified(puzzle, marks, deduction) and deduction.cells.has(cell)
+  claim result.cell == cell and result.mark == deduction.mark and result.forced == deduction.cells
+  claim has_a_reason(puzzle, marks, result)
+  claim are_the_stars(puzzle, marks, deduction.reason, result.starred)
+
   starred = spots_behind(puzzle, marks, deduction)
   proof deduce.reason_is_on_the_grid(puzzle, marks, deduction.reason, cell)
   explanation = explain(puzzle, deduction, cell, starred)

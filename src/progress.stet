@@ -41,6 +41,24 @@ spec fn misses_nothing(
   }
 }
 
+// A try at one reason gives its deduction, unless it applies to no cell.
+spec fn is_outcome_of(puzzle: Puzzle, marks: Marks, reason: Reason, outcome: Deduction?) -> Bool {
+  if outcome is some(deduction) {
+    return deduction.reason == reason and is_justified(puzzle, marks, deduction)
+  }
+
+  every cell: Cell { not applies(puzzle, marks, reason, cell) }
+}
+
+// The reason's sample, if it has one, is a real sample or a cell that's been found.
+spec fn can_be_tried(puzzle: Puzzle, marks: Marks, reason: Reason) -> Bool {
+  match reason {
+    :near_sample(sample) | :on_way_inward(sample) => puzzle.samples.has(sample)
+    :last_wall(sample) => is_known(puzzle, marks, sample)
+    :area_complete | :area_needs_room => true
+  }
+}
+
 // Whichever right marks have been made, some reason applies until the grid is full.
 pub spec fn never_stalls(puzzle: Puzzle) -> Bool {
   every marks: Marks, bands: Bands, cell: Cell {
@@ -118,12 +136,12 @@ proof fn count_of_filter(cells: [Cell], first: fn(Cell) -> Bool, second: fn(Cell
   if cells.size > 0 { count_of_filter(cells[..cells.size - 1], first, second) }
 }
 
-spec fn extends(later: Marks, earlier: Marks) -> Bool {
+pub spec fn extends(later: Marks, earlier: Marks) -> Bool {
   every cell, _ in earlier { later.has(cell) }
 }
 
 // More right marks never take a reason away from a cell that's still open.
-proof fn reasons_last(
+pub proof fn reasons_last(
   puzzle: Puzzle,
   bands: Bands,
   earlier: Marks,

@@ -16,6 +16,14 @@ pub type Mark = rock | hollow
 // A cell that has no mark is called open.
 pub type Marks = Map<Cell, Mark>
 
+pub fn mark_all(edit marks: Marks, cells: [Cell], mark: Mark) {
+  claim every cell: Cell {
+    marks.get(cell) == if cells.has(cell) { some(mark) } else { (old marks).get(cell) }
+  }
+
+  for cell in cells { marks[cell] = mark }
+}
+
 // Every sample was drilled from the hollow, so its cell starts out marked.
 pub fn Puzzle.first_marks(self) -> Marks {
   var marks = Map<Cell, Mark>()
@@ -28,6 +36,10 @@ pub fn Puzzle.band_sampled_at(self, cell: Cell) -> Int? {
 }
 
 pub fn Puzzle.open_cells(self, marks: Marks) -> List<Cell> {
+  claim every cell: Cell {
+    result.has(cell) == (@grid.has(cell) and not marks.has(cell))
+  }
+
   @grid.cells().filter(cell => not marks.has(cell))
 }
 

@@ -38,6 +38,11 @@ pub fn Session.greeting(self) -> Text {
 
 // Returns none if the solver has quit. The spare seed is for a new stone that isn't given one.
 pub fn Session.respond(edit self, line: Str, spare_seed: u64) -> Text? {
+  // Neither why nor nudge changes the marks, or what undo does.
+  claim every command.parse returned parsed {
+    if parsed is :why(_, _) | :nudge { identical(self, old self) }
+  }
+
   puzzle = @game.puzzle()
   asked = command.parse(line, puzzle.grid, puzzle.open_cells(@game.marks)) catch e {
     return e.message

@@ -49,6 +49,8 @@ fn entry_cells(cell: Cell, links: [Link], at: Int) -> List<Cell> {
 
 // The grid isn't the solver's, so it gets no verdict, even when it's full.
 fn show_link(puzzle: Puzzle, cell: Cell, links: [Link], at: Int) -> Text {
+  proved require 0 <= at < links.size and chain.is_chain(puzzle, links[0].marks, links, cell)
+
   link = links[at]
   given = hint.for_cell(puzzle, link.marks, link.deduction, entry_cells(cell, links, at)[0])
   var marks = link.marks
