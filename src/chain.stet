@@ -36,18 +36,10 @@ fn one_or_two(puzzle: Puzzle, marks: Marks, cell: Cell) -> List<Reason>? {
 
   proof one_reason(puzzle, marks, cell)
   if easiest_for(puzzle, marks, cell) is some(only) { return [only] }
-  firsts = deduce.all(puzzle, marks)
-  for at, first in firsts {
-    invariant every tried in firsts[..at] { leads_nowhere(puzzle, marks, tried.reason, cell) }
-
+  for first in deduce.all(puzzle, marks) {
     later = marked(puzzle, marks, first)
-    prove not later.has(cell)
     proof one_reason(puzzle, later, cell)
-    if easiest_for(puzzle, later, cell) is some(second) {
-      proof spares_after_the_first(puzzle, marks, first.reason, later, [second], cell)
-      prove [first.reason] + [second] == [first.reason, second]
-      return [first.reason, second]
-    }
+    if easiest_for(puzzle, later, cell) is some(second) { return [first.reason, second] }
 
     proof no_second(puzzle, marks, first.reason, later, cell)
   }
@@ -66,7 +58,6 @@ fn needed_reasons(puzzle: Puzzle, marks: Marks, cell: Cell) -> List<Reason> {
   proved require deduce.never_stalls(puzzle)
   claim has_no_spare(puzzle, marks, result, cell)
 
-  proof one_reason(puzzle, marks, cell)
   if easiest_for(puzzle, marks, cell) is some(last) { return [last] }
   first = deduce.next(puzzle, marks) else {
     prove false  // This step proves that the panic can't be reached.
@@ -101,7 +92,6 @@ fn settles(puzzle: Puzzle, marks: Marks, reasons: [Reason], cell: Cell) -> Bool 
     marks
   }
 
-  prove [first] + reasons[1..] == reasons
   proof take_the_first(puzzle, marks, first, later, reasons[1..], cell)
   settles(puzzle, later, reasons[1..], cell)
 }
@@ -113,7 +103,6 @@ fn link_up(puzzle: Puzzle, marks: Marks, reasons: [Reason], cell: Cell) -> List<
   claim reasons_of(result) == reasons
 
   (first, rest) = (reasons[0], reasons[1..])
-  prove [first] + rest == reasons
   deduction = deduction_by(puzzle, marks, first) else {
     proof spares_after_the_first(puzzle, marks, first, marks, rest, cell)
     prove false  // This step proves that the panic can't be reached.
@@ -123,10 +112,7 @@ fn link_up(puzzle: Puzzle, marks: Marks, reasons: [Reason], cell: Cell) -> List<
   link = Link { marks, deduction }
   later = marked(puzzle, marks, deduction)
   proof spares_after_the_first(puzzle, marks, first, later, rest, cell)
-  if later.has(cell) {
-    proof nothing_follows_the_cell(puzzle, later, rest, cell)
-    return [link]
-  }
+  if later.has(cell) { return [link] }
 
   [link] + link_up(puzzle, later, rest, cell)
 }

@@ -61,13 +61,6 @@ pub fn all(puzzle: Puzzle, marks: Marks) -> List<Deduction> {
   var deductions = List<Deduction>()
   reasons = reasons_to_try(puzzle, found)
   for at, reason in reasons {
-    invariant every bands: Bands {
-      if fits(puzzle, marks, bands) {
-        every deduction in deductions { holds_in(deduction, bands) }
-      }
-    }
-
-    invariant every deduction in deductions { is_justified(puzzle, marks, deduction) }
     invariant every tried in reasons[..at] {
       is_outcome_of(puzzle, marks, tried, none)
         or any deduction in deductions { deduction.reason == tried }
@@ -75,12 +68,6 @@ pub fn all(puzzle: Puzzle, marks: Marks) -> List<Deduction> {
 
     if attempt(puzzle, marks, open, spots, found, reason) is some(deduction) {
       deductions.push(deduction)
-    }
-  }
-
-  prove every reason: Reason, cell: Cell {
-    if applies(puzzle, marks, reason, cell) {
-      can_be_tried(puzzle, marks, reason) and reasons.has(reason)
     }
   }
 
@@ -146,6 +133,7 @@ pub fn can_finish(puzzle: Puzzle) -> Bool {
       if is_answer(puzzle, bands) { marks_agree(marks, bands) }
     }
 
+    // So if these marks fill the grid, no right marks can stall short of that.
     invariant is_in_every_stall(puzzle, marks)
     invariant every sample in puzzle.samples { marks.has(sample.cell) }
 
@@ -323,6 +311,12 @@ fn last_wall_of(puzzle: Puzzle, marks: Marks, sample: Sample) -> Cell? {
 
   walls = sample.cell.diamond(sample.band)
     .filter(cell => sample.cell.steps_to(cell) == sample.band and marks.get(cell) != :hollow)
+
+  // The sample's nearest rock is among these, so if there's just one, that's it.
+  prove every cell: Cell {
+    walls.has(cell) == (distance(sample.cell, cell) == sample.band and marks.get(cell) != :hollow)
+  }
+
   [wall] = walls else return none
   if puzzle.grid.has(wall) and not marks.has(wall) { wall } else { none }
 }

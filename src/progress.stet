@@ -161,8 +161,9 @@ pub proof fn reasons_last(
     if could_be_innermost(puzzle, later, spot) { could_be_innermost(puzzle, earlier, spot) }
   }
 
-  // The found cells can only get more, and never more than the area.
   surrounded_is_a_true_spot(puzzle, later, bands)
+
+  // The found cells can only get more, and never more than the area.
   prove every spot: Cell {
     if is_known_innermost(puzzle, earlier, spot) { is_known_innermost(puzzle, later, spot) }
   }

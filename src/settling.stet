@@ -79,14 +79,7 @@ proof fn more_marks_settle(
   require are_right(puzzle, fewer), are_right(puzzle, more), deduce.extends(more, fewer)
   claim if can_settle(puzzle, fewer, reasons, cell) { can_settle(puzzle, more, reasons, cell) }
 
-  if reasons.size > 0 {
-    more_marks_force(puzzle, fewer, more, reasons[0])
-    prove every later: Marks {
-      if could_follow(puzzle, fewer, reasons[0], later) {
-        could_follow(puzzle, more, reasons[0], later)
-      }
-    }
-  }
+  if reasons.size > 0 { more_marks_force(puzzle, fewer, more, reasons[0]) }
 }
 
 proof fn more_marks_force(puzzle: Puzzle, fewer: Marks, more: Marks, reason: Reason) {
@@ -127,8 +120,6 @@ proof fn take_the_first(
   require follows(puzzle, marks, first, later)
   claim can_settle(puzzle, marks, [first] + rest, cell) == can_settle(puzzle, later, rest, cell)
 
-  prove ([first] + rest)[1..] == rest
-  prove could_follow(puzzle, marks, first, later)
   prove every other: Marks {
     if could_follow(puzzle, marks, first, other) and can_settle(puzzle, other, rest, cell) {
       can_settle(puzzle, later, rest, cell)
@@ -153,21 +144,11 @@ proof fn spares_after_the_first(
 
   reasons = [first] + rest
   take_the_first(puzzle, marks, first, later, rest, cell)
-  prove reasons.without(0) == rest
   prove every at in 0..rest.size {
     can_settle(puzzle, marks, reasons.without(at + 1), cell)
       == can_settle(puzzle, later, rest.without(at), cell)
   } by {
     prove reasons.without(at + 1) == [first] + rest.without(at)
-    take_the_first(puzzle, marks, first, later, rest.without(at), cell)
-  }
-
-  prove every at in 1..reasons.size {
-    can_settle(puzzle, marks, reasons.without(at), cell)
-      == can_settle(puzzle, later, rest.without(at - 1), cell)
-  } by {
-    prove reasons.without(at) == [first] + rest.without(at - 1)
-    take_the_first(puzzle, marks, first, later, rest.without(at - 1), cell)
   }
 }
 
@@ -209,14 +190,6 @@ proof fn no_second(puzzle: Puzzle, marks: Marks, first: Reason, later: Marks, ce
   claim leads_nowhere(puzzle, marks, first, cell)
 
   prove every second: Reason { not can_settle(puzzle, marks, [first, second], cell) } by {
-    prove [first] + [second] == [first, second]
     take_the_first(puzzle, marks, first, later, [second], cell)
   }
-}
-
-proof fn nothing_follows_the_cell(puzzle: Puzzle, marks: Marks, reasons: [Reason], cell: Cell) {
-  require marks.has(cell), has_no_spare(puzzle, marks, reasons, cell)
-  claim reasons.size == 0
-
-  prove if reasons.size > 0 { can_settle(puzzle, marks, reasons.without(0), cell) }
 }
