@@ -43,6 +43,22 @@ everything within two steps of D3 is hollow. These lines mark that, ask for a hi
 `hint` explains one forced cell and marks it, and `spots` shows where the innermost band could still
 lie. `help` lists the other commands, such as `undo`, `check`, `reveal` and `new`.
 
+## When you're stuck
+A deduction is one of a hint's five reasons, with every unmarked cell that it forces. `nudge` only
+names the one that `hint` would use, and `hint all` marks all of its cells.
+
+`why CELL` gives a chain of deductions that settles any cell, marked or not, and tells you if your
+mark there is wrong. It starts from the samples and your right marks on other cells, and changes
+nothing. On the fresh grid above, `why h4` begins:
+
+    H4 is rock, by 2 deductions.
+    1. Hollow: F3, E4, F4, D5, E5, F5, G5, E6, F6, G6, F7 (the way inward from the
+    1 at H5)
+    2. Rock: H4 (the wall of the 1 at G4)
+
+Then it explains the last deduction as a hint would, on a grid of its own. `why h4 1` does that for
+the first.
+
 ## How sure it is
 **Proved**, for every size and seed:
 - Every sample is the exact number of steps to the nearest rock, and the area is the innermost
@@ -56,14 +72,21 @@ lie. `help` lists the other commands, such as `undo`, `check`, `reveal` and `new
   reasons is true of it, and the grid that's printed with the hint points to that cell and stars
   just the cells of that reason.
 - After a hint, every mark on the grid is right. It clears your wrong marks and keeps the others.
+  `hint all` marks just the unmarked cells that its reason forces.
+- In the chain that's found for `why`, each deduction's reason is true of the samples, your right
+  marks on other cells and the deductions before it. No answer has its cells otherwise, and the last
+  deduction settles your cell.
+- No deduction in that chain is spare: without any one, the other reasons, taken in order, don't
+  settle the cell. If one deduction will do, the chain has one, and if two will, it has at most two.
+- A line that's read as `why` or `nudge` changes neither your marks nor what `undo` does.
 - Marking changes just the cells that it's given, and never a sample. Undo restores the marks from
   before the last change or hint.
-- A printed grid ends with "Solved!" exactly when every cell has the right mark.
+- A printed grid of your own marks ends with "Solved!" exactly when every cell has the right mark.
 
 The proofs start from a move, such as an undo or some cells to mark, and not from the line that you
-typed. They end at the text of a grid, and not at the terminal. And they're about the calls that
-return. Only taking a hint is also proved to end, and not to panic outside six small helpers that do
-arithmetic on cells.
+typed. They end at the text of a grid, or for `why` at its chain, and not at the terminal. And they're
+about the calls that return. Only taking a hint is also proved to end, and not to panic outside six
+small helpers that do arithmetic on cells.
 
 **Checked each time that a stone is made**, by checks that it's proved to have passed: the hollow is
 one piece, its bands lead inward, and the program's own deductions finish the grid. A sample is
@@ -73,6 +96,10 @@ removed only if they still do. They're proved to finish it while every sample is
 - A hint's words, including the cell, the mark and the steps that they give. The tests read printed
   hints on stones of every size, and check each statement, number and star against the grid that's
   printed with it.
+- All that `why` prints: its opening, its outline, and each deduction's words and grid, which are
+  read back in the same way. So is the name that `nudge` gives.
+- That `why` picks the single deduction that hints prefer, and gives the same chain for the same marks.
+- That `why` ends, in under a second. The slowest of 8,400 answers on 400 large stones took 0.2 s.
 - That each line makes the move that it asks for, and the replies, such as `check`'s count. Generated
   games on small stones are compared with a plain model of the rules.
 - The grid's letters and row numbers, its count of cells left, and the reply to `spots`.
@@ -82,9 +109,9 @@ removed only if they still do. They're proved to finish it while every sample is
 
 ## The code
 In src/, `stone` has the rules of the bands, `deduce` the deductions, and `generate` makes the
-puzzles. `game`, `hint`, `command` and `session` play one, `board` and `slice` draw it, and `main`
-reads and prints the lines.
+puzzles. `game`, `hint`, `command` and `session` play one, `chain` and `why` explain a cell, `board`
+and `slice` draw the stone, and `main` reads and prints the lines.
 
-Three files are only for the prover: `soundness` shows that the deductions are right, `progress` that
-they never stall, and `layout` says what a printed grid has to show. The tests read replies as a
-solver does, with `screens.tests` and `reasons.tests`.
+Four files are only for the prover: `soundness` shows that the deductions are right, `progress` that
+they never stall, `settling` that a chain has none spare, and `layout` says what a printed grid has
+to show. The tests read replies as a solver does, with `screens.tests` and `reasons.tests`.
