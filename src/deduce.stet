@@ -317,6 +317,11 @@ fn last_wall_of(puzzle: Puzzle, marks: Marks, sample: Sample) -> Cell? {
     walls.has(cell) == (distance(sample.cell, cell) == sample.band and marks.get(cell) != :hollow)
   }
 
+  // With two or more, neither is the last.
+  prove if walls.size > 1 {
+    walls[0] != walls[1] and walls.has(walls[0]) and walls.has(walls[1])
+  }
+
   [wall] = walls else return none
   if puzzle.grid.has(wall) and not marks.has(wall) { wall } else { none }
 }
