@@ -1,10 +1,11 @@
 # Notes
 
 ## Open questions about the spec
-- **Does "the wall of the 2 at C3" need the cells nearer to C3 to be marked first?** It's taken not
-  to, since its words speak only of the cells exactly 2 steps away. A hint always marks the nearer
-  cells first, so only `why` can tell. The alternative adds a deduction to some chains, which a
-  reader would call spare.
+- **Which numbers below the usual one "can't be given"?** It's taken to be just those for which no
+  choice of samples lets the program's own deductions finish the grid, since rule 3 outranks the
+  number. Some stones can't go below their usual number at all.
+- **With no seed, may the number of samples affect which seed is chosen?** It's taken to, so that I'm
+  seldom refused over a stone that I didn't ask for. The alternative tries just one random stone.
 
 ## Rules that must always hold
 1. Every sample is the exact number of steps to the nearest rock, and the area that I'm told is the
@@ -19,6 +20,9 @@
 8. No deduction in a chain is spare: leave any one out, and the other reasons, taken in order, no
    longer settle my cell.
 9. `why` and `nudge` never change my marks, or what `undo` does.
+10. A puzzle has exactly as many samples as I asked for.
+11. The number of samples never changes the stone.
+12. The same size, seed and number always give the same puzzle.
 
 ## Other rules
 - The hollow may close around some rock, as it does at F11 in large seed 319.
@@ -33,6 +37,7 @@
   them in this order, and the samples in reading order: "the cells near the 2 at C3", "the whole of
   band 3", "the wall of the 1 at G4" (then "the wall of E5", for a cell found to be innermost), "the
   way inward from the 1 at H5" and "the room for band 3".
+- A wall needs only the cells at its exact distance to be marked, and not the nearer ones.
 - `hint all` is `hint`, with the same words, but marks every cell of its deduction.
 - `nudge` only names the deduction that `hint` would use. If any marks are wrong, it prints only what
   `check` would. On a solved stone, it and `hint all` answer as `hint` does.
@@ -49,5 +54,14 @@
   that says what's wrong. Each answer takes under a second on a large stone.
 - `reveal` prints the slice, and leaves the marks as they are. A solved grid can still be changed.
 - `new` keeps the size unless it's given one. A size and a seed always give the same puzzle.
+- `--samples N` and `new [SIZE] [SEED] samples N` take a whole number from 1. The opening line then
+  ends "with 10 samples." or "with 1 sample." A `new` that doesn't say `samples` gives the usual ones.
+- A seed's usual number gives its usual samples. From there up, one more keeps them all and adds one.
+  Below it, they needn't be among the usual ones.
+- A number that can't be read or given gets one line that says why, with the stone's fewest or most.
+  After `new`, the game and its undo stay as they were. At the start, the line goes to standard error,
+  with exit code 2 and no game.
+- With a number and no seed, the program tries a few stones, and refuses only if none can have it.
+- The puzzle or the refusal comes within two seconds on a large stone.
 - `new` drops the game in play without asking, and `undo` doesn't bring it back.
 - Nothing is saved. The game ends at `quit` or at the end of the input, with exit code 0.
