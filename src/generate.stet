@@ -11,10 +11,16 @@ pub table StoneSize | width: Side | height: Side | bands: Band {
   large             | 17          | 16           | 5
 }
 
+pub type SampleCount = Int where it >= 1
+
+// Why a puzzle can't have the number of samples that was asked for.
+pub data Refusal { message: Text }
+
 // A puzzle and its answer.
 pub type Specimen {
   pub readonly size: StoneSize,
   pub readonly seed: u64,
+  pub readonly sample_count: SampleCount? = none,  // This is none unless a number was asked for.
   pub readonly puzzle: Puzzle,
   pub readonly stone: Stone,
 }
@@ -35,6 +41,42 @@ pub fn Specimen.new(size: StoneSize, seed: u64) -> Specimen {
   var rng = random.new(seed)
   stone = grow(size, edit rng)
   Specimen { size, seed, puzzle: drill(stone, edit rng), stone }
+}
+
+// Returns the stone of this size and seed, with this many samples, or else with its usual ones.
+pub fn cut(size: StoneSize, seed: u64, sample_count: SampleCount?) -> Specimen {
+  usual = Specimen(size, seed)
+  count = sample_count else return usual
+  usual.with_samples(count)
+}
+
+fn Specimen.with_samples(self, count: SampleCount) -> Specimen {
+  name = "The {@size.name} stone from seed {@seed}"
+  full = fully_drilled(@stone)
+  most = full.samples.size
+  if count > most {
+    fail Refusal { message: "{name} has only {most} hollow cells to take samples from." }
+  }
+
+  needed = @puzzle.samples
+  if count < needed.size {
+    fail Refusal {
+      message: "{name} needs at least {needed.size} samples to be solved without guessing.",
+    }
+  }
+
+  puzzle = Puzzle { ..full, samples: topped_up(needed, full.samples, count, @seed) }
+  if not deduce.can_finish(puzzle) { panic("more samples never stall the deductions") }
+  Specimen { ..self, sample_count: count, puzzle }
+}
+
+// Adds others to the needed samples, in an order that's the same for every count, and returns them
+// in reading order.
+fn topped_up(needed: [Sample], all: [Sample], count: Int, seed: u64) -> List<Sample> {
+  var others = all.filter(sample => not needed.has(sample)), rng = random.stream(seed, 1)
+  rng.shuffle(edit others)
+  added = others[..count - needed.size]
+  all.filter(sample => needed.has(sample) or added.has(sample))
 }
 
 // The hollow starts as the diamond around one innermost cell. It grows by the diamonds around cells

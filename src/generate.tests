@@ -78,6 +78,27 @@ test "a puzzle has a sizable hollow and few samples, and needs every one" {
   }
 }
 
+test "from the usual number up, one more sample keeps them all, on the same stone" {
+  (size, seed) = each((StoneSize.small, u64(1)), (:small, 2), (:medium, 7), (:large, 7))
+  usual = Specimen(size, seed)
+  expect cut(size, seed, none) == usual
+  expect cut(size, seed, usual.puzzle.samples.size).puzzle == usual.puzzle
+
+  var before = usual.puzzle.samples
+  for count in before.size + 1..=usual.stone.bands.size {
+    specimen = usual.with_samples(count)
+    samples = specimen.puzzle.samples
+    expect specimen.stone == usual.stone and specimen.puzzle == Puzzle { ..usual.puzzle, samples }
+    expect specimen.puzzle.first_marks().size == count and samples.size == count
+    expect samples.all(sample => usual.stone.bands.get(sample.cell) == sample.band)
+    expect before.all(sample => samples.has(sample))
+    expect samples.map(sample => (sample.cell.row, sample.cell.column)).is_sorted()
+    before = samples
+  }
+
+  expect cut(size, seed, before.size + 1) fails Refusal { .. }
+}
+
 // A model of the small size, which shares nothing with the program. A set of cells is 64 bits, with
 // a byte for each row.
 fn shifts(cells: u64) -> [u64; 4] {
