@@ -1,13 +1,13 @@
 // Reads the lines that the solver types.
 import printf
-import ./generate { StoneSize }
+import ./generate { SampleCount, StoneSize }
 import ./grid { Cell, Grid, rectangle }
 import ./hint { Extent }
 import ./puzzle { Mark }
 
 pub type Command =
   | mark(List<Cell>, Mark?)
-  | new(StoneSize?, u64?)
+  | new(StoneSize?, u64?, SampleCount?)
   | undo
   | hint(Extent)
   | nudge
@@ -37,6 +37,8 @@ pub const help = """
   reveal             give up, and see the stone
   show               print the grid again
   new [SIZE] [SEED]  cut another stone: small, medium or large
+  new [SIZE] [SEED] samples N
+                     the same, but with exactly N samples
   rules              print the rules
   quit               (q) leave
 
@@ -115,14 +117,27 @@ fn parse_why(words: [Str], grid: Grid) -> Command {
 const why_advice = "Give why just one cell, as in: why c4"
 
 fn parse_new(words: [Str]) -> Command {
-  match words {
-    [] => :new(none, none)
-    [word] if StoneSize.from_name(word) is some(size) => :new(size, none)
-    [word] if word.to_u64() is some(seed) => :new(none, seed)
+  at = words.find_where(word => word == "samples") else words.size
+  count = parse_sample_count(words[at..])
+  match words[..at] {
+    [] => :new(none, none, count)
+    [word] if StoneSize.from_name(word) is some(size) => :new(size, none, count)
+    [word] if word.to_u64() is some(seed) => :new(none, seed, count)
     [first, second] if StoneSize.from_name(first) is some(size) and second.to_u64() is some(seed) =>
-      :new(size, seed)
+      :new(size, seed, count)
     else => fail BadCommand {
       message: "Give new a size (small, medium or large), a seed, or both, as in: new medium 7",
+    }
+  }
+}
+
+// Reads the word "samples" and all that follows it, if there is such a word.
+fn parse_sample_count(words: [Str]) -> SampleCount? {
+  match words {
+    [] => none
+    [_, digits] if digits.to_int() is some(count) and count >= 1 => count
+    else => fail BadCommand {
+      message: "End the line with samples and one whole number from 1, as in: new samples 10",
     }
   }
 }

@@ -16,10 +16,14 @@ expect marked("h a1+18446744073709551615") == "hollow A1 B1 C1 A2 B2 C2"
 expect parsed("") == :show
 expect parsed("WHY b1") == :why(Cell { column: 1, row: 0 }, none)
 expect parsed("why b1 3") == :why(Cell { column: 1, row: 0 }, 3)
-expect parsed("new") == :new(none, none)
-expect parsed("new large") == :new(:large, none)
-expect parsed("new 7") == :new(none, 7)
-expect parsed("new medium 7") == :new(:medium, 7)
+expect parsed("new") == :new(none, none, none)
+expect parsed("new large") == :new(:large, none, none)
+expect parsed("new 7") == :new(none, 7, none)
+expect parsed("new medium 7") == :new(:medium, 7, none)
+expect parsed("new samples 1") == :new(none, none, 1)
+expect parsed("new large SAMPLES 15") == :new(:large, none, 15)
+expect parsed("new 7 samples 15") == :new(none, 7, 15)
+expect parsed("new medium 7 samples 15") == :new(:medium, 7, 15)
 
 test "a line with any wrong word is refused whole" {
   line = each(
@@ -39,6 +43,14 @@ test "a line with any wrong word is refused whole" {
     "why a1 99999999999999999999",
     "new huge",
     "new 1 2",
+    "new samples 0",
+    "new samples -1",
+    "new samples 1.5",
+    "new samples 99999999999999999999",
+    "new samples 10 small",
+    "new samples samples 10",
+    "new huge samples 10",
+    "samples 10",
   )
   expect parsed(line) fails BadCommand { .. }
 }

@@ -1,13 +1,15 @@
 // The command itself, and the only module that reaches the outside world.
 import cli
 import io
-import ./generate { StoneSize }
+import system
+import ./generate { SampleCount, StoneSize }
 import ./session { Session }
 
 // Inside the Agate: recover the outline of a hollow from a few samples of its bands.
 data Options {
   size: StoneSize = :small,  // how large a stone to cut
   seed: u64?,                // which stone to cut, or else a random one
+  samples: SampleCount?,     // how many samples to give, or else the usual number
   color: Color = :auto,      // whether to draw the finished stone in color
 }
 
@@ -29,7 +31,11 @@ fn random_seed() -> u64 { u64(Random.below(1_000_000)) }
 
 fn main() -> u8 {
   options = cli.read<Options>("agate") catch e { return cli.report(e) }
-  var session = Session(options.size, options.seed else random_seed(), options.color.is_wanted())
+  seed = options.seed else random_seed()
+  var session = Session(options.size, seed, options.samples, options.color.is_wanted()) catch e {
+    return io.report(2, "agate: {system.unquoted_line(e.message)}")
+  }
+
   Console.print("{session.greeting()}\n")
 
   var input = io.stdin()

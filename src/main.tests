@@ -1,5 +1,6 @@
 // These tests run the real main on a simulated machine.
 import server/scenarios { CommandResult, becomes_true, run_command, start_command }
+import ./screens { read_screen }
 
 fn with_tool(scene: fn()) { scenarios.run(main, autostart: false, scene) }
 
@@ -98,5 +99,54 @@ test "a random stone names the seed that gives it again" with scenarios {
       first.lines().first_where(line => line.starts_with("A small stone")) else panic("no seed")
     seed = named.trim_prefix("A small stone, from seed ").trim_suffix(".")
     expect run_command("--seed {seed}").stdout == first
+  })
+}
+
+test "the usual number of samples gives the usual grid" with scenarios {
+  with_tool(() => {
+    usual = run_command("--seed 1").stdout
+    expect run_command("--seed 1 --samples 7")
+      == CommandResult { stdout: usual.replace("from seed 1.", "from seed 1, with 7 samples.") }
+  })
+}
+
+test "more samples keep the usual ones, and give the same slice" with scenarios {
+  with_tool(() => {
+    moves = "hollow d3+2 e3+2 c5+2 d5+2 e5+2 f5+2\nrock rest\n"
+    all = read_screen(run_command("--seed 1 --samples 36").stdout).puzzle.samples
+    var fewer = read_screen(run_command("--seed 1").stdout).puzzle.samples
+    for (count, left) in [(10, 54), (11, 53)] {
+      options = "--seed 1 --samples {count}"
+      screen = read_screen(run_command(options).stdout)
+      samples = screen.puzzle.samples
+      expect screen.above.ends_with("A small stone, from seed 1, with {count} samples.")
+      expect samples.size == count and screen.puzzle.area == 8 and screen.left == left
+      expect fewer.all(sample => samples.has(sample)) and samples.all(sample => all.has(sample))
+      expect run_command(options, input: moves).stdout
+        .ends_with("{first_slice}\n\nSolved! Type new for another stone, or quit.\n\n")
+      fewer = samples
+    }
+  })
+}
+
+test "a number of samples that's refused gets one line, and no game" with scenarios {
+  with_tool(() => {
+    for options in [
+      "--seed 1 --samples 37",
+      "--samples x",
+      "--samples 0",
+      "--samples -1",
+      "--samples",
+    ] {
+      refused = run_command(options, input: "help\n")
+      expect refused.exit_code == 2 and refused.stdout == "" and refused.stderr.lines().size == 1
+    }
+  })
+}
+
+test "each help tells how to choose the number of samples" with scenarios {
+  with_tool(() => {
+    expect run_command("--help").stdout.contains("--samples N")
+    expect run_command("", input: "help").stdout.contains("new [SIZE] [SEED] samples N")
   })
 }

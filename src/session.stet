@@ -7,7 +7,7 @@ import ./chain { Link }
 import ./command { Command }
 import ./deduce
 import ./game { Game }
-import ./generate { Specimen, StoneSize }
+import ./generate { SampleCount, StoneSize }
 import ./grid { Cell }
 import ./hint { Extent }
 import ./puzzle { Mark, Puzzle }
@@ -28,8 +28,13 @@ const already_solved = "This stone is solved. Type new for another."
 
 pub type Session { game: Game, in_color: Bool }
 
-pub fn Session.new(size: StoneSize, seed: u64, in_color: Bool = false) -> Session {
-  Session { game: Game(Specimen(size, seed)), in_color }
+pub fn Session.new(
+  size: StoneSize,
+  seed: u64,
+  sample_count: SampleCount? = none,
+  in_color: Bool = false,
+) -> Session {
+  Session { game: Game(generate.cut(size, seed, sample_count)), in_color }
 }
 
 pub fn Session.greeting(self) -> Text {
@@ -58,7 +63,7 @@ pub fn Session.respond(edit self, line: Str, spare_seed: u64) -> Text? {
     :check => @check()
     :reveal => @picture()
     :show => @view()
-    :new(size, seed) => @restart(size else @game.specimen.size, seed else spare_seed)
+    :new(size, seed, count) => @restart(size else @game.specimen.size, seed else spare_seed, count)
     :rules => rules
     :help => command.help
     :quit => none
@@ -121,13 +126,16 @@ fn Session.check(self) -> Text {
   }
 }
 
-fn Session.restart(edit self, size: StoneSize, seed: u64) -> Text {
-  @game = Game(Specimen(size, seed))
+fn Session.restart(edit self, size: StoneSize, seed: u64, sample_count: SampleCount?) -> Text {
+  specimen = generate.cut(size, seed, sample_count) catch e { return e.message }
+  @game = Game(specimen)
   @opening()
 }
 
 fn Session.opening(self) -> Text {
-  "A {@game.specimen.size.name} stone, from seed {@game.specimen.seed}.\n{@view()}"
+  specimen = @game.specimen
+  samples = specimen.sample_count.map(count => ", with {count.with_noun("sample", "samples")}")
+  "A {specimen.size.name} stone, from seed {specimen.seed}{samples else ""}.\n{@view()}"
 }
 
 fn Session.view(self, highlights: Highlights = Highlights {}) -> Text {

@@ -1,4 +1,5 @@
 import random
+import ./drawings { puzzle_of }
 import ./puzzle { Marks }
 import ./reasons { Wording, expect_true_hint, expect_true_spots }
 import ./screens { blanks, cell_of, number_of, read_screen }
@@ -37,11 +38,73 @@ test "a new stone keeps the size, and forgets the marks" {
   expect session.say("new small 5").starts_with("A small stone, from seed 5.")
 }
 
+test "new can choose the number of samples, for that stone only" {
+  var session = Session(:medium, 5)
+  _ = session.say("rock a1")
+  expect session.say("new small 1 samples 10") == Session(:small, 1, 10).opening()
+  expect session.say("undo") == "There's nothing to undo."
+
+  usual = read_screen(session.say("new 1"))
+  expect usual.above == "A small stone, from seed 1." and usual.left == 57
+  chosen = read_screen(session.say("new samples 15"))
+  expect chosen.above == "A small stone, from seed 99, with 15 samples." and chosen.left == 49
+  expect chosen == read_screen(Session(:small, 99, 15).opening())
+}
+
+test "a number of samples that's refused leaves the game and its undo" {
+  advice = "End the line with samples and one whole number from 1, as in: new samples 10"
+  (line, reply) = each(
+    (
+      "new 1 samples 37",
+      "The small stone from seed 1 has only 36 hollow cells to take samples from.",
+    ),
+    ("new samples", advice),
+    ("new samples x", advice),
+    ("new samples 10 samples 12", advice),
+  )
+  var session = Session(:small, 1)
+  _ = session.say("hollow d1")
+  expect session.say(line) == reply
+  expect read_screen(session.say("show")).left == 56
+  expect read_screen(session.say("undo")).left == 57
+}
+
+test "with a sample in every hollow cell, only the rock is left" {
+  bands = """
+    . . . 1 1 . . .
+    . . 1 2 2 1 . .
+    . 1 2 3 3 2 1 .
+    . 1 2 3 3 2 1 .
+    1 2 3 3 3 3 2 1
+    . 1 2 2 2 2 1 .
+    . . 1 1 1 1 . .
+    . . . . . . . .
+    """
+  var session = Session(:small, 1, 36)
+  screen = read_screen(session.greeting())
+  expect screen.puzzle == puzzle_of(3, 8, bands) and screen.left == 28
+  expect session.say("rock d3") == "Nothing changed. A sample is always hollow."
+  expect session.say("why d3") == "D3 is a sample, so it's hollow."
+  expect session.say("nudge") == "Think about the whole of band 3."
+  expect session.say("hint all").ends_with(solved)
+}
+
+test "hint all solves a large stone that has 40 samples" {
+  var usual = Session(:large, 7), session = Session(:large, 7, 40)
+  screen = read_screen(session.greeting())
+  expect screen.puzzle.samples.size == 40 and screen.puzzle.area == 22 and screen.left == 232
+  expect screen.puzzle.samples.count(sample => usual.game.puzzle().samples.has(sample)) == 8
+
+  var reply = ""
+  while not session.game.is_solved() { reply = session.say("hint all") }
+  expect reply.ends_with("{usual.say("reveal")}\n\n{solved}")
+}
+
 test "the rules can be read again, and each command in the help is understood" {
   var session = Session(:small, 1)
   expect session.greeting().starts_with(session.say("rules") + "\n\nA small stone")
   (commands, _) = session.say(each("help", "?")).cut_text("\n\n")
-  expect commands.lines().size == 16
+  expect commands.lines().size == 18
   for line in commands.lines() {
     usage = line.cut_text("  ").0.cut_text(" [").0
     reply = session.respond(usage.replace("CELLS", "a1").replace("CELL", "a1").replace("N", "1"), 1)
@@ -54,6 +117,7 @@ test "no line breaks the session" (lines: List<Text>) {
   for line in lines {
     _ = session.respond(line, 0)
     expect not session.say("rock {line}").is_empty()
+    expect not session.say("new small 1 samples {line}").is_empty()
     expect not session.say("why {line}").is_empty() and not session.say("why a1 {line}").is_empty()
   }
 }
