@@ -1,6 +1,7 @@
 // Grows a stone from a seed, and leaves only the samples that its puzzle needs.
 import random
 import ./deduce
+import ./fewest
 import ./grid { Cell, Grid, Side }
 import ./puzzle { Puzzle, Sample, is_answer }
 import ./stone { Band, Stone }
@@ -58,7 +59,13 @@ fn Specimen.with_samples(self, count: SampleCount) -> Specimen {
     fail Refusal { message: "{name} has only {most} hollow cells to take samples from." }
   }
 
-  needed = @puzzle.samples
+  // None of the usual samples is spare, but another choice may do with fewer.
+  needed: List<Sample> = if count >= @puzzle.samples.size {
+    @puzzle.samples
+  } else {
+    fewest.samples(full)
+  }
+
   if count < needed.size {
     fail Refusal {
       message: "{name} needs at least {needed.size} samples to be solved without guessing.",

@@ -99,6 +99,21 @@ test "from the usual number up, one more sample keeps them all, on the same ston
   expect cut(size, seed, before.size + 1) fails Refusal { .. }
 }
 
+test "any number of samples is given exactly, on the same stone, or is refused" (seed: u64) {
+  usual = Specimen(:small, seed)
+  var given = List<Int>()
+  for count in 1..=64 {
+    specimen = usual.with_samples(count) catch _ { continue }
+    expect specimen.puzzle.first_marks().size == count and specimen.stone == usual.stone
+    expect specimen == usual.with_samples(count)
+    given.push(count)
+  }
+
+  // The numbers run without a gap, from the usual one or below it up to the whole hollow.
+  expect given[0] <= usual.puzzle.samples.size and given.last() == usual.stone.bands.size
+  expect given.size == usual.stone.bands.size - given[0] + 1
+}
+
 // A model of the small size, which shares nothing with the program. A set of cells is 64 bits, with
 // a byte for each row.
 fn shifts(cells: u64) -> [u64; 4] {
@@ -142,4 +157,11 @@ test "trying every hollow finds the stone, and no other answer" {
   var hollow: u64 = 0
   for cell, _ in specimen.stone.bands { hollow |= bit_of(cell) }
   expect every_answer(specimen.puzzle) == [hollow]
+}
+
+test "trying every hollow finds no other answer with fewer samples than usual, either" {
+  usual = Specimen(:small, u64(each(0..30)))
+  for count in fewest.samples(fully_drilled(usual.stone)).size..usual.puzzle.samples.size {
+    expect every_answer(usual.with_samples(count).puzzle) == every_answer(usual.puzzle)
+  }
 }

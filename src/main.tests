@@ -133,6 +133,7 @@ test "a number of samples that's refused gets one line, and no game" with scenar
   with_tool(() => {
     for options in [
       "--seed 1 --samples 37",
+      "--seed 1 --samples 5",
       "--samples x",
       "--samples 0",
       "--samples -1",

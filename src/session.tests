@@ -58,6 +58,10 @@ test "a number of samples that's refused leaves the game and its undo" {
       "new 1 samples 37",
       "The small stone from seed 1 has only 36 hollow cells to take samples from.",
     ),
+    (
+      "new 1 samples 5",
+      "The small stone from seed 1 needs at least 6 samples to be solved without guessing.",
+    ),
     ("new samples", advice),
     ("new samples x", advice),
     ("new samples 10 samples 12", advice),
@@ -87,6 +91,15 @@ test "with a sample in every hollow cell, only the rock is left" {
   expect session.say("why d3") == "D3 is a sample, so it's hollow."
   expect session.say("nudge") == "Think about the whole of band 3."
   expect session.say("hint all").ends_with(solved)
+}
+
+test "hints solve a stone that has fewer samples than usual" {
+  (size, seed, count) = each((StoneSize.small, u64(1), 6), (:medium, 4, 7), (:large, 8, 7))
+  var usual = Session(size, seed), session = Session(size, seed, count)
+  expect read_screen(usual.greeting()).puzzle.samples.size > count
+  expect read_screen(session.greeting()).puzzle.samples.size == count
+  _ = session.doubt_every_hint()
+  expect session.say("show").ends_with("{usual.say("reveal")}\n\n{solved}")
 }
 
 test "hint all solves a large stone that has 40 samples" {
