@@ -6,10 +6,11 @@ import ./grid { Cell, Grid, Side }
 import ./puzzle { Puzzle, Sample, is_answer }
 import ./stone { Band, Stone }
 
-pub table StoneSize | width: Side | height: Side | bands: Band {
-  small             | 8           | 8            | 3
-  medium            | 13          | 11           | 4
-  large             | 17          | 16           | 5
+// `tries` is how many stones to look through for a number of samples, which takes under a second.
+pub table StoneSize | width: Side | height: Side | bands: Band | tries: u64 {
+  small             | 8           | 8            | 3           | 500
+  medium            | 13          | 11           | 4           | 100
+  large             | 17          | 16           | 5           | 20
 }
 
 pub type SampleCount = Int where it >= 1
@@ -45,10 +46,31 @@ pub fn Specimen.new(size: StoneSize, seed: u64) -> Specimen {
 }
 
 // Returns the stone of this size and seed, with this many samples, or else with its usual ones.
-pub fn cut(size: StoneSize, seed: u64, sample_count: SampleCount?) -> Specimen {
-  usual = Specimen(size, seed)
-  count = sample_count else return usual
-  usual.with_samples(count)
+// If there's no seed, it chooses one, starting from the spare.
+pub fn cut(size: StoneSize, seed: u64?, sample_count: SampleCount?, spare_seed: u64) -> Specimen {
+  count = sample_count else return Specimen(size, seed else spare_seed)
+  Specimen(size, seed else suitable_seed(size, count, spare_seed)).with_samples(count)
+}
+
+// Returns the first seed from this one on whose stone can have this many samples.
+fn suitable_seed(size: StoneSize, count: SampleCount, first: u64) -> u64 {
+  var has_room = false
+  for later in 0..size.tries {
+    seed = first +% later
+    var rng = random.new(seed)
+    full = fully_drilled(grow(size, edit rng))
+    if count > full.samples.size { continue }
+    if fewest.samples(full).size <= count { return seed }
+    has_room = true
+  }
+
+  lack = if has_room {
+    "can be solved from {count.with_noun("sample", "samples")} without guessing"
+  } else {
+    "has {count} hollow cells to take samples from"
+  }
+
+  fail Refusal { message: "I tried {size.tries} {size.name} stones, and none {lack}." }
 }
 
 fn Specimen.with_samples(self, count: SampleCount) -> Specimen {

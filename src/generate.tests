@@ -81,8 +81,8 @@ test "a puzzle has a sizable hollow and few samples, and needs every one" {
 test "from the usual number up, one more sample keeps them all, on the same stone" {
   (size, seed) = each((StoneSize.small, u64(1)), (:small, 2), (:medium, 7), (:large, 7))
   usual = Specimen(size, seed)
-  expect cut(size, seed, none) == usual
-  expect cut(size, seed, usual.puzzle.samples.size).puzzle == usual.puzzle
+  expect cut(size, seed, none, 0) == usual
+  expect cut(size, seed, usual.puzzle.samples.size, 0).puzzle == usual.puzzle
 
   var before = usual.puzzle.samples
   for count in before.size + 1..=usual.stone.bands.size {
@@ -96,7 +96,7 @@ test "from the usual number up, one more sample keeps them all, on the same ston
     before = samples
   }
 
-  expect cut(size, seed, before.size + 1) fails Refusal { .. }
+  expect cut(size, seed, before.size + 1, 0) fails Refusal { .. }
 }
 
 test "any number of samples is given exactly, on the same stone, or is refused" (seed: u64) {
@@ -112,6 +112,13 @@ test "any number of samples is given exactly, on the same stone, or is refused" 
   // The numbers run without a gap, from the usual one or below it up to the whole hollow.
   expect given[0] <= usual.puzzle.samples.size and given.last() == usual.stone.bands.size
   expect given.size == usual.stone.bands.size - given[0] + 1
+}
+
+test "with no seed, a stone is chosen that can have the number" {
+  (size, count) = each((StoneSize.small, 2), (:small, 41), (:medium, 4), (:large, 6), (:large, 155))
+  chosen = cut(size, none, count, 2)
+  expect cut(size, 2, count, 0) fails Refusal { .. }
+  expect chosen.puzzle.samples.size == count and chosen == cut(size, chosen.seed, count, 0)
 }
 
 // A model of the small size, which shares nothing with the program. A set of cells is 64 bits, with

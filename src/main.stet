@@ -31,8 +31,14 @@ fn random_seed() -> u64 { u64(Random.below(1_000_000)) }
 
 fn main() -> u8 {
   options = cli.read<Options>("agate") catch e { return cli.report(e) }
-  seed = options.seed else random_seed()
-  var session = Session(options.size, seed, options.samples, options.color.is_wanted()) catch e {
+  in_color = options.color.is_wanted()
+  var session = Session(
+    options.size,
+    options.seed,
+    options.samples,
+    random_seed(),
+    in_color,
+  ) catch e {
     return io.report(2, "agate: {system.unquoted_line(e.message)}")
   }
 

@@ -151,3 +151,15 @@ test "each help tells how to choose the number of samples" with scenarios {
     expect run_command("", input: "help").stdout.contains("new [SIZE] [SEED] samples N")
   })
 }
+
+test "a stone that's chosen for a number of samples names the seed that gives it again"
+    with scenarios {
+  with_tool(() => {
+    for count in [3, 15, 38] {
+      first = run_command("--samples {count}").stdout
+      (_, opening) = read_screen(first).above.cut_text("A small stone, from seed ")
+      seed = (opening else panic("no seed")).trim_suffix(", with {count} samples.")
+      expect run_command("--seed {seed} --samples {count}").stdout == first
+    }
+  })
+}

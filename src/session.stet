@@ -30,11 +30,12 @@ pub type Session { game: Game, in_color: Bool }
 
 pub fn Session.new(
   size: StoneSize,
-  seed: u64,
+  seed: u64?,
   sample_count: SampleCount? = none,
+  spare_seed: u64 = 0,
   in_color: Bool = false,
 ) -> Session {
-  Session { game: Game(generate.cut(size, seed, sample_count)), in_color }
+  Session { game: Game(generate.cut(size, seed, sample_count, spare_seed)), in_color }
 }
 
 pub fn Session.greeting(self) -> Text {
@@ -63,7 +64,7 @@ pub fn Session.respond(edit self, line: Str, spare_seed: u64) -> Text? {
     :check => @check()
     :reveal => @picture()
     :show => @view()
-    :new(size, seed, count) => @restart(size else @game.specimen.size, seed else spare_seed, count)
+    :new(size, seed, count) => @restart(size else @game.specimen.size, seed, count, spare_seed)
     :rules => rules
     :help => command.help
     :quit => none
@@ -126,8 +127,14 @@ fn Session.check(self) -> Text {
   }
 }
 
-fn Session.restart(edit self, size: StoneSize, seed: u64, sample_count: SampleCount?) -> Text {
-  specimen = generate.cut(size, seed, sample_count) catch e { return e.message }
+fn Session.restart(
+  edit self,
+  size: StoneSize,
+  seed: u64?,
+  sample_count: SampleCount?,
+  spare_seed: u64,
+) -> Text {
+  specimen = generate.cut(size, seed, sample_count, spare_seed) catch e { return e.message }
   @game = Game(specimen)
   @opening()
 }

@@ -62,6 +62,14 @@ test "a number of samples that's refused leaves the game and its undo" {
       "new 1 samples 5",
       "The small stone from seed 1 needs at least 6 samples to be solved without guessing.",
     ),
+    (
+      "new samples 1",
+      "I tried 500 small stones, and none can be solved from 1 sample without guessing.",
+    ),
+    (
+      "new large samples 273",
+      "I tried 20 large stones, and none has 273 hollow cells to take samples from.",
+    ),
     ("new samples", advice),
     ("new samples x", advice),
     ("new samples 10 samples 12", advice),
