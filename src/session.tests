@@ -393,6 +393,16 @@ test "all that why prints is true on each size of stone, whatever the marks" {
   for name in ["B1", "E2", "D4", "H8"] { session.doubt_why(cell_of(name)) }
 }
 
+test "hints and why are true of a stone with many samples, some in the innermost band" {
+  (size, count) = each((StoneSize.small, 20), (:medium, 40), (:large, 70))
+  var session = Session(size, 6, count)
+  puzzle = session.game.puzzle()
+  expect puzzle.samples.any(sample => sample.band == puzzle.innermost)
+  expect_true_spots(read_screen(session.say("spots")))
+  for name in ["A1", "E2", "D4", "H8"] { session.doubt_why(cell_of(name)) }
+  _ = session.doubt_every_hint()
+}
+
 // A plain model of the rules in NOTES.md, for a small stone. It only hears the printed replies.
 type Place = Int where 0 <= it < 8
 type Reach = Int where 0 <= it < 5
@@ -416,6 +426,7 @@ type Move =
   | check
   | reveal
   | blank
+  | refused_new
 
 fn name_at(column: Place, row: Place) -> Text { "{Char("abcdefgh"[column])}{row + 1}" }
 
@@ -552,11 +563,11 @@ fn Model.play(edit self, edit session: Session, move: Move) {
     }
     :reveal => expect session.say("reveal") == slice.draw_plain(session.game.specimen.stone)
     :blank => @expect_shown(session.say(""))
+    :refused_new => expect session.say("new 1 samples 37").lines().size == 1
   }
 }
 
-test "a session agrees with a plain model, line by line" (seed: u64, moves: List<Move>) {
-  var session = Session(:small, seed)
+fn expect_same_as_model(take session: Session, moves: [Move]) {
   answer = session.answer()
   samples = session.game.puzzle().samples.map(sample => sample.cell)
   var model = Model { answer, samples, marks: Map.of(samples, cell => (cell, Mark.hollow)) }
@@ -568,4 +579,21 @@ test "a session agrees with a plain model, line by line" (seed: u64, moves: List
   }
 
   for _ in 0..=model.history.size { model.play(edit session, :undo) }
+}
+
+test "a session agrees with a plain model, line by line" (seed: u64, moves: List<Move>) {
+  expect_same_as_model(Session(:small, seed), moves)
+}
+
+// Some small stone can have each of these.
+type SmallCount = Int where 3 <= it <= 39
+
+test "a session with any number of samples agrees with the model" (
+  seed: u64,
+  count: SmallCount,
+  moves: List<Move>,
+) {
+  session = Session(:small, none, count, spare_seed: seed)
+  expect read_screen(session.greeting()).puzzle.samples.size == count
+  expect_same_as_model(session, moves)
 }
