@@ -31,6 +31,12 @@ pub type Specimen {
   claim is_answer(@puzzle, @stone.bands)
   claim deduce.has_at_most_one_answer(@puzzle)
   claim deduce.never_stalls(@puzzle)
+  claim if @sample_count is some(count) { has_exactly(@puzzle.samples, count) }
+
+// No two of the samples share a cell, so the grid shows them all.
+pub spec fn has_exactly(samples: [Sample], count: Int) -> Bool {
+  samples.size == count and samples.all_distinct(sample => sample.cell)
+}
 
 pub spec fn is_of_size(stone: Stone, size: StoneSize) -> Bool {
   stone.grid == Grid { width: size.width, height: size.height } and stone.innermost == size.bands
@@ -38,7 +44,7 @@ pub spec fn is_of_size(stone: Stone, size: StoneSize) -> Bool {
 
 pub fn Specimen.new(size: StoneSize, seed: u64) -> Specimen {
   claim result.size == size and result.seed == seed
-  claim deduce.can_finish(result.puzzle)
+  claim result.sample_count is none and deduce.can_finish(result.puzzle)
 
   var rng = random.new(seed)
   stone = grow(size, edit rng)
@@ -48,6 +54,18 @@ pub fn Specimen.new(size: StoneSize, seed: u64) -> Specimen {
 // Returns the stone of this size and seed, with this many samples, or else with its usual ones.
 // If there's no seed, it chooses one, starting from the spare.
 pub fn cut(size: StoneSize, seed: u64?, sample_count: SampleCount?, spare_seed: u64) -> Specimen {
+  claim if succeeds {
+    result.size == size
+      and result.seed == (seed else result.seed)
+      and result.sample_count == sample_count
+  }
+
+  // The number of samples never changes the stone.
+  claim if succeeds { identical(result.stone, Specimen(size, result.seed).stone) }
+  claim if sample_count is none {
+    succeeds and identical(result, Specimen(size, seed else spare_seed))
+  }
+
   count = sample_count else return Specimen(size, seed else spare_seed)
   Specimen(size, seed else suitable_seed(size, count, spare_seed)).with_samples(count)
 }
@@ -74,6 +92,24 @@ fn suitable_seed(size: StoneSize, count: SampleCount, first: u64) -> u64 {
 }
 
 fn Specimen.with_samples(self, count: SampleCount) -> Specimen {
+  claim if succeeds {
+    identical(result.stone, @stone)
+      and result.size == @size
+      and result.seed == @seed
+      and result.sample_count == count
+  }
+
+  // From the usual number up to the whole hollow, it's never refused, and keeps the usual samples.
+  claim if @puzzle.samples.size
+      <= count
+      <= @stone.grid.cells().count(cell => @stone.bands.has(cell)) {
+    succeeds
+  }
+
+  claim if succeeds and count >= @puzzle.samples.size {
+    every sample in @puzzle.samples { result.puzzle.samples.has(sample) }
+  }
+
   name = "The {@size.name} stone from seed {@seed}"
   full = fully_drilled(@stone)
   most = full.samples.size
@@ -102,10 +138,31 @@ fn Specimen.with_samples(self, count: SampleCount) -> Specimen {
 // Adds others to the needed samples, in an order that's the same for every count, and returns them
 // in reading order.
 fn topped_up(needed: [Sample], all: [Sample], count: Int, seed: u64) -> List<Sample> {
+  proved require all.all_distinct(sample => sample.cell) and needed.size <= count <= all.size
+  claim has_exactly(result, count)
+  claim every sample in result { all.has(sample) }
+  claim every sample in needed {
+    if all.has(sample) { result.has(sample) }
+  }
+
+  kept = all.filter(sample => needed.has(sample))
   var others = all.filter(sample => not needed.has(sample)), rng = random.stream(seed, 1)
+  prove others.all_distinct(sample => sample.cell) and kept.all_distinct(sample => sample.cell)
+  spec unshuffled = others
   rng.shuffle(edit others)
-  added = others[..count - needed.size]
-  all.filter(sample => needed.has(sample) or added.has(sample))
+  proof permutation_distinct(others, unshuffled, sample => sample.cell)
+  proof pigeonhole(kept, sample => sample, needed)
+
+  var samples = kept + others[..count - kept.size]
+  prove samples.all_distinct(sample => sample.cell)
+  prove every sample in needed {
+    if all.has(sample) { samples.has(sample) }
+  }
+
+  spec unsorted = samples
+  samples.sort_by(sample => (sample.cell.row, sample.cell.column))
+  proof permutation_distinct(samples, unsorted, sample => sample.cell)
+  samples
 }
 
 // The hollow starts as the diamond around one innermost cell. It grows by the diamonds around cells
@@ -177,6 +234,7 @@ fn drill(stone: Stone, edit rng: random.Rng) -> Puzzle {
 
 fn fully_drilled(stone: Stone) -> Puzzle {
   claim is_answer(result, stone.bands) and deduce.is_fully_drilled(result, stone.bands)
+  claim has_exactly(result.samples, stone.grid.cells().count(cell => stone.bands.has(cell)))
 
   samples =
     stone.grid.cells().filter_map(cell => stone.bands.get(cell).map(band => Sample { cell, band }))

@@ -134,6 +134,10 @@ fn Session.restart(
   sample_count: SampleCount?,
   spare_seed: u64,
 ) -> Text {
+  // A refusal leaves the game and its undo as they were.
+  claim generate.cut returned _ or identical(self, old self)
+  claim every generate.cut returned made { identical(@game.specimen, made) }
+
   specimen = generate.cut(size, seed, sample_count, spare_seed) catch e { return e.message }
   @game = Game(specimen)
   @opening()
