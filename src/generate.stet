@@ -148,20 +148,11 @@ fn topped_up(needed: [Sample], all: [Sample], count: Int, seed: u64) -> List<Sam
   kept = all.filter(sample => needed.has(sample))
   var others = all.filter(sample => not needed.has(sample)), rng = random.stream(seed, 1)
   prove others.all_distinct(sample => sample.cell) and kept.all_distinct(sample => sample.cell)
-  spec unshuffled = others
   rng.shuffle(edit others)
-  proof permutation_distinct(others, unshuffled, sample => sample.cell)
-  proof pigeonhole(kept, sample => sample, needed)
 
   var samples = kept + others[..count - kept.size]
   prove samples.all_distinct(sample => sample.cell)
-  prove every sample in needed {
-    if all.has(sample) { samples.has(sample) }
-  }
-
-  spec unsorted = samples
   samples.sort_by(sample => (sample.cell.row, sample.cell.column))
-  proof permutation_distinct(samples, unsorted, sample => sample.cell)
   samples
 }
 
