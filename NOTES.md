@@ -58,10 +58,11 @@
   ends "with 10 samples." or "with 1 sample." A `new` that doesn't say `samples` gives the usual ones.
 - A seed's usual number gives its usual samples. From there up, one more keeps them all and adds one.
   Below it, they needn't be among the usual ones.
-- A number that can't be read or given gets one line that says why, with the stone's fewest or most.
+- A number that can't be read or given gets one line that says why, and gives a named seed's limit.
   After `new`, the game and its undo stay as they were. At the start, the line goes to standard error,
   with exit code 2 and no game.
-- With a number and no seed, the program tries a few stones, and refuses only if none can have it.
+- With a number and no seed, the program tries a run of seeds, and refuses only if none can have it.
+  So a rare number may be refused once, and given the next time.
 - The puzzle or the refusal comes within two seconds on a large stone.
 - `new` drops the game in play without asking, and `undo` doesn't bring it back.
 - Nothing is saved. The game ends at `quit` or at the end of the input, with exit code 0.

@@ -7,6 +7,7 @@ puzzle prints as a striped slice of stone.
     stet build
     tmp/main                          # a small stone, chosen at random
     tmp/main --size medium --seed 7   # the sizes are small, medium and large
+    tmp/main --size large --samples 40
 
 The slice is in color on a terminal, unless NO_COLOR is set. `--color on` or `off` overrides that.
 
@@ -43,6 +44,16 @@ everything within two steps of D3 is hollow. These lines mark that, ask for a hi
 `hint` explains one forced cell and marks it, and `spots` shows where the innermost band could still
 lie. `help` lists the other commands, such as `undo`, `check`, `reveal` and `new`.
 
+## Easier or harder
+`--samples N`, or `new [SIZE] [SEED] samples N` during play, gives the same stone with exactly N
+samples. The small stone above usually has 7, and can have from 6 up to all 36 of its hollow cells.
+From the usual number up, one more keeps them all and adds one. Below it, they may be quite different.
+
+Every puzzle can be solved without guessing, so each stone has a fewest. That's seldom more than three
+below its usual number, and sometimes is that number. If you ask for too few or too many, one line
+tells you the stone's limit. If you give no seed, the program looks for a stone that can have your
+number, among 500 small, 100 medium or 20 large ones.
+
 ## When you're stuck
 A deduction is one of a hint's five reasons, with every unmarked cell that it forces. `nudge` only
 names the one that `hint` would use, and `hint all` marks all of its cells.
@@ -60,10 +71,14 @@ Then it explains the last deduction as a hint would, on a grid of its own. `why 
 the first.
 
 ## How sure it is
-**Proved**, for every size and seed:
+**Proved**, for every size, seed and number of samples:
 - Every sample is the exact number of steps to the nearest rock, and the area is the innermost
   band's true area.
 - Each puzzle has exactly one answer under the three rules above.
+- A puzzle that's made for a number has exactly that many samples, each in its own cell, and its
+  stone is the one that the size and seed give without a number.
+- For a given seed, no number from the usual one up to the whole hollow is refused, and each keeps
+  the usual samples. If `new` is refused a stone for its number, the game and its undo don't change.
 - The printed grid has each sample and each of your marks in its place, and under it the innermost
   band's number and area.
 - Until the stone is solved there's always a hint, whatever marks you've made, and it's for a cell
@@ -90,7 +105,8 @@ small helpers that do arithmetic on cells.
 
 **Checked each time that a stone is made**, by checks that it's proved to have passed: the hollow is
 one piece, its bands lead inward, and the program's own deductions finish the grid. A sample is
-removed only if they still do. They're proved to finish it while every sample is still there.
+removed only if they still do. They're proved to finish it while every sample is still there, and
+are checked again on the samples for a number that you ask for.
 
 **Only tested:**
 - A hint's words, including the cell, the mark and the steps that they give. The tests read printed
@@ -103,7 +119,14 @@ removed only if they still do. They're proved to finish it while every sample is
 - That each line makes the move that it asks for, and the replies, such as `check`'s count. Generated
   games on small stones are compared with a plain model of the rules.
 - The grid's letters and row numbers, its count of cells left, and the reply to `spots`.
-- That a size and a seed always give the same puzzle. 22 seeds of each size are pinned.
+- That a size and a seed always give the same puzzle. 22 seeds of each size are pinned, with their
+  usual samples and with two other numbers.
+- That the usual number gives just the usual samples, and that one more keeps all of those before it.
+- That a number is too few only if the deductions finish from no choice of that many samples. On
+  small stones the tests try every choice.
+- The opening line, the words and exit code of a refusal, and the choice of a seed for a number.
+- That the puzzle or the refusal comes within two seconds. On 60,000 large stones, finding the fewest
+  samples took at most 0.11 s. The slowest whole answer that was timed took 0.4 s, or 0.7 s with no seed.
 - That making a stone always comes to an end without a panic, and that it leaves few samples.
 - The slice. In shades, each cell's band is checked, and in color, each pixel.
 
@@ -111,6 +134,9 @@ removed only if they still do. They're proved to finish it while every sample is
 In src/, `stone` has the rules of the bands, `deduce` the deductions, and `generate` makes the
 puzzles. `game`, `hint`, `command` and `session` play one, `chain` and `why` explain a cell, `board`
 and `slice` draw the stone, and `main` reads and prints the lines.
+
+`fewest` searches for a stone's fewest samples, with `trial`, a quick version of the deductions for a
+known stone. Tests compare `trial` with `deduce`, so a change to one has to be made in both.
 
 Four files are only for the prover: `soundness` shows that the deductions are right, `progress` that
 they never stall, `settling` that a chain has none spare, and `layout` says what a printed grid has

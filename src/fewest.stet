@@ -56,6 +56,7 @@ fn meet(needs: [BitSet], met_by: [BitSet], unmet: BitSet, count: Int) -> List<Si
   first = unmet.first_from(0) else return []
   if count < count_apart(needs, unmet) { return none }
 
+  // A cell needn't be tried if it leaves all the needs that a failed one did, so the best go first.
   var cells = needs[first].list(), failed = List<BitSet>()
   cells.sort_by(cell => -met_by[cell].count_shared(unmet))
   for cell in cells {
