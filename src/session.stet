@@ -158,7 +158,11 @@ fn Session.view(self, highlights: Highlights = Highlights {}) -> Text {
   // It says that the stone is solved exactly when it is.
   claim result.ends_with(solved) == @game.is_solved()
 
-  board.draw(@game.puzzle(), @game.marks, highlights) + @verdict()
+  // These two steps keep the proof quick.
+  prove board.has_one_digit_samples(@game.specimen.puzzle)
+  drawn = board.draw(@game.puzzle(), @game.marks, highlights)
+  prove drawn.size >= 2 and drawn[drawn.size - 2] == 'k'  // It ends "mark.", and not "quit."
+  drawn + @verdict()
 }
 
 fn Session.verdict(self) -> Text {
