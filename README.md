@@ -75,10 +75,11 @@ the first.
 - Every sample is the exact number of steps to the nearest rock, and the area is the innermost
   band's true area.
 - Each puzzle has exactly one answer under the three rules above.
-- A puzzle that's made for a number has exactly that many samples, each in its own cell, and its
-  stone is the one that the size and seed give without a number.
-- For a given seed, no number from the usual one up to the whole hollow is refused, and each keeps
-  the usual samples. If `new` is refused a stone for its number, the game and its undo don't change.
+- If you ask for a number of samples and get a puzzle, it has exactly that many, each in its own cell.
+  Its stone is the one that the size and seed usually give.
+- Any number from the usual one up to the whole hollow is accepted, and keeps the usual samples. That's
+  proved of the step that picks a stone's samples. That your request reaches that step is only tested.
+- If `new` can't give you your number, your game and its undo don't change.
 - The printed grid has each sample and each of your marks in its place, and under it the innermost
   band's number and area.
 - Until the stone is solved there's always a hint, whatever marks you've made, and it's for a cell
@@ -98,15 +99,18 @@ the first.
   before the last change or hint.
 - A printed grid of your own marks ends with "Solved!" exactly when every cell has the right mark.
 
-The proofs start from a move, such as an undo or some cells to mark, and not from the line that you
-typed. They end at the text of a grid, or for `why` at its chain, and not at the terminal. And they're
-about the calls that return. Only taking a hint is also proved to end, and not to panic outside six
+The proofs don't cover reading your options and lines, or writing to the terminal. They start from a
+move, such as some cells to mark, and end at the text of a grid, or for `why` at its chain. Nor do they
+rule out a crash or a hang, except in taking a hint. That's proved to end, and not to crash outside six
 small helpers that do arithmetic on cells.
 
-**Checked each time that a stone is made**, by checks that it's proved to have passed: the hollow is
-one piece, its bands lead inward, and the program's own deductions finish the grid. A sample is
-removed only if they still do. They're proved to finish it while every sample is still there, and
-are checked again on the samples for a number that you ask for.
+**Checked each time that a puzzle is made:** the hollow is one piece, its bands lead inward, and the
+program's own deductions finish the grid. That last check is why a puzzle has one answer, and why the
+hints never run out.
+- For the usual samples, the program starts with one in every hollow cell, from which the deductions
+  are proved to finish. It removes a sample only if they still do.
+- For a number that you ask for, it picks the samples and then checks them. If that check failed, the
+  program would crash, ending any game in play, and not give you a bad puzzle.
 
 **Only tested:**
 - A hint's words, including the cell, the mark and the steps that they give. The tests read printed
@@ -116,18 +120,19 @@ are checked again on the samples for a number that you ask for.
   read back in the same way. So is the name that `nudge` gives.
 - That `why` picks the single deduction that hints prefer, and gives the same chain for the same marks.
 - That `why` ends, in under a second. The slowest of 8,400 answers on 400 large stones took 0.2 s.
-- That each line makes the move that it asks for, and the replies, such as `check`'s count. Generated
+- That each option and line does what it asks for, and the replies, such as `check`'s count. Generated
   games on small stones are compared with a plain model of the rules.
 - The grid's letters and row numbers, its count of cells left, and the reply to `spots`.
 - That a size and a seed always give the same puzzle. 22 seeds of each size are pinned, with their
   usual samples and with two other numbers.
 - That the usual number gives just the usual samples, and that one more keeps all of those before it.
-- That a number is too few only if the deductions finish from no choice of that many samples. On
-  small stones the tests try every choice.
+- That a number is refused as too few only if the program's deductions can't finish from any choice of
+  that many samples. The tests try every choice on some small stones. Now and then, a person could
+  solve the stone from fewer.
 - The opening line, the words and exit code of a refusal, and the choice of a seed for a number.
 - That the puzzle or the refusal comes within two seconds. On 60,000 large stones, finding the fewest
   samples took at most 0.11 s. The slowest whole answer that was timed took 0.4 s, or 0.7 s with no seed.
-- That making a stone always comes to an end without a panic, and that it leaves few samples.
+- That making a puzzle always comes to an end without a crash, and that the usual samples are few.
 - The slice. In shades, each cell's band is checked, and in color, each pixel.
 
 ## The code
