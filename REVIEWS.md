@@ -28,3 +28,30 @@ For the owner to decide. NOTES.md allows each of these, but a player could mind:
 3. **`new` loses the game in play, without asking.** After `hollow d1` and `new`, `undo` says "There's
    nothing to undo." So a player who types `new large 7 samples 40` to get more help with that same
    stone loses every mark on it.
+
+## 2027-01-07, a second look at the same program
+**No bug found.**
+
+Tried, where the review above didn't:
+- Whether "needs at least N samples" is ever too high for the program's own five reasons. A separate
+  search, with its own version of them, found no smaller choice on 1,000 small, 600 medium and 277
+  large stones. It ran out of time on one more large stone.
+- The plain slice of 2,000 stones, including the rock pocket of large seed 319. Each has every cell's
+  band in its place and an unbroken rind, and fits in 80 columns.
+- 8,370 `why`s on large stones with any number of samples, in games with scattered right and wrong
+  marks. The slowest took 0.13 s, and the longest chain had 21 deductions.
+- The time for a number with no seed, in 630 runs. None took two seconds. On large stones a few took
+  1.1 s and one took 1.6 s, so there's less room than README.md's 0.7 s suggests.
+- Likely slips in a line: `1,000`, words out of order, spaces in a rectangle or a diamond, a long dash,
+  and Windows line ends. Also a huge diamond, and a huge number after `why`.
+- At a terminal: being stopped and continued, the resize signal, non-blocking input and output, Ctrl-C
+  and Ctrl-D.
+
+For the owner to decide. The three points above still stand, and this adds to the first:
+1. **On the larger sizes, a stone often has just one answer from fewer samples than its limit.** That's
+   so for 101 of large seeds 0 to 399 and 40 of medium seeds 0 to 599, but only 2 of small seeds 0 to
+   999. For example, `--size large --seed 42 --samples 5` is refused, as it needs at least 6. Yet the 1s
+   at G4, J4, L5 and F9 and the 3 at L10 leave only one answer. A computer's search found these, so a
+   person may well have to guess, and NOTES.md allows the refusal. Adding the simple argument that
+   solves small seed 82, as a sixth reason, would lower the limit of only three of those 2,000 stones:
+   small 82 and 575, and large 86. (That search ran out of time on one large stone.)
