@@ -121,6 +121,19 @@ test "with no seed, a stone is chosen that can have the number" {
   expect chosen.puzzle.samples.size == count and chosen == cut(size, chosen.seed, count, 0)
 }
 
+test "with no seed, a rare number is given even if no stone near the spare seed can have it" {
+  (size, count, spare_seed) = each(
+    (StoneSize.small, 2, u64(29126)),
+    (:small, 40, 113),
+    (:medium, 3, 74),
+    (:large, 4, 0),
+    (:large, 5, 0),
+    (:large, 160, 11),
+  )
+  chosen = cut(size, none, count, spare_seed)
+  expect chosen.puzzle.samples.size == count and chosen == cut(size, chosen.seed, count, 0)
+}
+
 // A model of the small size, which shares nothing with the program. A set of cells is 64 bits, with
 // a byte for each row.
 fn shifts(cells: u64) -> [u64; 4] {

@@ -145,6 +145,29 @@ test "a number of samples that's refused gets one line, and no game" with scenar
   })
 }
 
+test "with no seed, a number outside the range is refused with that range" with scenarios {
+  with_tool(() => {
+    for (options, range) in [
+      ("--size large --samples 3", "a large stone can have 4 to 160"),
+      ("--size large --samples 161", "a large stone can have 4 to 160"),
+      ("--size medium --samples 2", "a medium stone can have 3 to 80"),
+      ("--size medium --samples 81", "a medium stone can have 3 to 80"),
+    ] {
+      expect run_command(options)
+        == CommandResult { exit_code: 2, stderr: "agate: With no seed, {range} samples.\n" }
+    }
+  })
+}
+
+test "a named seed keeps its own limits, whatever the range" with scenarios {
+  with_tool(() => {
+    screen = read_screen(run_command("--seed 69170 --samples 43").stdout)
+    expect screen.puzzle.innermost == 3 and screen.puzzle.area == 9 and screen.left == 21
+    expect run_command("--seed 1 --samples 37").stderr
+      == "agate: The small stone from seed 1 has only 36 hollow cells to take samples from.\n"
+  })
+}
+
 test "each help tells how to choose the number of samples" with scenarios {
   with_tool(() => {
     expect run_command("--help").stdout.contains("--samples N")

@@ -62,14 +62,9 @@ test "a number of samples that's refused leaves the game and its undo" {
       "new 1 samples 5",
       "The small stone from seed 1 needs at least 6 samples to be solved without guessing.",
     ),
-    (
-      "new samples 1",
-      "I tried 500 small stones, and none can be solved from 1 sample without guessing.",
-    ),
-    (
-      "new large samples 273",
-      "I tried 20 large stones, and none has 273 hollow cells to take samples from.",
-    ),
+    ("new samples 1", "With no seed, a small stone can have 2 to 40 samples."),
+    ("new samples 41", "With no seed, a small stone can have 2 to 40 samples."),
+    ("new large samples 273", "With no seed, a large stone can have 4 to 160 samples."),
     ("new samples", advice),
     ("new samples x", advice),
     ("new samples 10 samples 12", advice),
@@ -79,6 +74,12 @@ test "a number of samples that's refused leaves the game and its undo" {
   expect session.say(line) == reply
   expect read_screen(session.say("show")).left == 56
   expect read_screen(session.say("undo")).left == 57
+}
+
+test "new gives a large stone with its fewest samples" {
+  var session = Session(:small, 1)
+  screen = read_screen(session.say("new large samples 4"))
+  expect screen.above.starts_with("A large stone, from seed ") and screen.left == 268
 }
 
 test "with a sample in every hollow cell, only the rock is left" {

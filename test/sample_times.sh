@@ -10,8 +10,10 @@ for seed in 25016 40085 42378 10511; do
   test "$(grep -c "^A large stone, from seed $seed, with\|^The large stone from seed $seed " out)" = 10
 done
 
-yes 'new large samples 1' | head -n 10 | timeout 20 "$PROGRAM" > out
-test "$(grep -c '^I tried 20 large stones' out)" = 10
+for count in 4 5 160; do
+  yes "new large samples $count" | head -n 10 | timeout 20 "$PROGRAM" > out
+  test "$(grep -c "^A large stone, from seed [0-9]*, with $count samples" out)" = 10
+done
 
 # Many samples give why the most deductions to look through.
 yes 'why a1' | head -n 20 | timeout 20 "$PROGRAM" --size large --seed 366 --samples 100 > out
