@@ -42,6 +42,15 @@ pub spec fn is_of_size(stone: Stone, size: StoneSize) -> Bool {
   stone.grid == Grid { width: size.width, height: size.height } and stone.innermost == size.bands
 }
 
+// The numbers of samples that can be had without naming a seed.
+spec fn is_offered(size: StoneSize, count: Int) -> Bool {
+  match size {
+    :small => 2 <= count <= 40
+    :medium => 3 <= count <= 80
+    :large => 4 <= count <= 160
+  }
+}
+
 pub fn Specimen.new(size: StoneSize, seed: u64) -> Specimen {
   claim result.size == size and result.seed == seed
   claim result.sample_count is none and deduce.can_finish(result.puzzle)
@@ -65,6 +74,9 @@ pub fn cut(size: StoneSize, seed: u64?, sample_count: SampleCount?, spare_seed: 
   claim if sample_count is none {
     succeeds and identical(result, Specimen(size, seed else spare_seed))
   }
+
+  // With no seed, only the size and the number decide whether there's a puzzle.
+  claim if seed is none and sample_count is some(count) { succeeds == is_offered(size, count) }
 
   count = sample_count else return Specimen(size, seed else spare_seed)
   Specimen(size, seed else suitable_seed(size, count, spare_seed)).with_samples(count)

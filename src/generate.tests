@@ -134,6 +134,29 @@ test "with no seed, a rare number is given even if no stone near the spare seed 
   expect chosen.puzzle.samples.size == count and chosen == cut(size, chosen.seed, count, 0)
 }
 
+type NearEnd = Int where -1 <= it <= 2
+
+test "with no seed, only the size and the number decide whether there's a puzzle" (
+  size: StoneSize,
+  inward: NearEnd,
+  spare_seed: u64,
+) {
+  (least, most) = match size {
+    :small => (2, 40)
+    :medium => (3, 80)
+    :large => (4, 160)
+  }
+
+  for count in [least + inward, most - inward] {
+    if inward < 0 {
+      message = "With no seed, a {size.name} stone can have {least} to {most} samples."
+      expect (cut(size, none, count, spare_seed).seed.text() catch e { e.message }) == message
+    } else {
+      expect cut(size, none, count, spare_seed).puzzle.samples.size == count
+    }
+  }
+}
+
 // A model of the small size, which shares nothing with the program. A set of cells is 64 bits, with
 // a byte for each row.
 fn shifts(cells: u64) -> [u64; 4] {
