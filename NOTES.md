@@ -1,11 +1,7 @@
 # Notes
 
 ## Open questions about the spec
-- **Which numbers below the usual one "can't be given"?** It's taken to be just those for which no
-  choice of samples lets the program's own deductions finish the grid, since rule 3 outranks the
-  number. Some stones can't go below their usual number at all.
-- **With no seed, may the number of samples affect which seed is chosen?** It's taken to, so that I'm
-  seldom refused over a stone that I didn't ask for. The alternative tries just one random stone.
+None.
 
 ## Rules that must always hold
 1. Every sample is the exact number of steps to the nearest rock, and the area that I'm told is the
@@ -23,6 +19,8 @@
 10. A puzzle has exactly as many samples as I asked for.
 11. The number of samples never changes the stone.
 12. The same size, seed and number always give the same puzzle.
+13. With no seed, only the size and the number decide whether I get a puzzle.
+14. A named seed keeps its puzzles and its limits from one version of the program to the next.
 
 ## Other rules
 - The hollow may close around some rock, as it does at F11 in large seed 319.
@@ -61,8 +59,10 @@
 - A number that can't be read or given gets one line that says why, and gives a named seed's limit.
   After `new`, the game and its undo stay as they were. At the start, the line goes to standard error,
   with exit code 2 and no game.
-- With a number and no seed, the program tries a run of seeds, and refuses only if none can have it.
-  So a rare number may be refused once, and given the next time.
+- A named seed refuses a low number just when no choice of that many samples lets the program's
+  deductions finish.
+- With no seed, the number may affect which seed is chosen. Twenty runs of one request give at least
+  ten different seeds, and the seed in the opening line gives that same puzzle again.
 - The puzzle or the refusal comes within two seconds on a large stone.
 - `new` drops the game in play without asking, and `undo` doesn't bring it back.
 - Nothing is saved. The game ends at `quit` or at the end of the input, with exit code 0.

@@ -51,8 +51,12 @@ From the usual number up, one more keeps them all and adds one. Below it, they m
 
 Every puzzle can be solved without guessing, so each stone has a fewest. That's seldom more than three
 below its usual number, and sometimes is that number. If you ask for too few or too many, one line
-tells you the stone's limit. If you give no seed, the program looks for a stone that can have your
-number, among 500 small, 100 medium or 20 large ones.
+tells you the stone's limit.
+
+With no seed, the program chooses a stone that can have your number. A small one can have 2 to 40
+samples, a medium one 3 to 80, and a large one 4 to 160. Every number in that range gives a puzzle, and
+any other is refused. A named seed has its own limits, which may lie beyond those. Few large stones
+suit the very ends of the range, so there you'll mostly get one of a hundred that are known to.
 
 ## When you're stuck
 A deduction is one of a hint's five reasons, with every unmarked cell that it forces. `nudge` only
@@ -79,6 +83,8 @@ the first.
   Its stone is the one that the size and seed usually give.
 - Any number from the usual one up to the whole hollow is accepted, and keeps the usual samples. That's
   proved of the step that picks a stone's samples. That your request reaches that step is only tested.
+- With no seed, a number is refused exactly when it's outside its size's range. That a stone is then
+  found for it is checked each time, as below.
 - If `new` can't give you your number, your game and its undo don't change.
 - The printed grid has each sample and each of your marks in its place, and under it the innermost
   band's number and area.
@@ -111,6 +117,8 @@ hints never run out.
   are proved to finish. It removes a sample only if they still do.
 - For a number that you ask for, it picks the samples and then checks them. If that check failed, the
   program would crash, ending any game in play, and not give you a bad puzzle.
+- With no seed, it tries a few stones and then two from its reserves, and would also crash if none could
+  have your number. The tests check that every reserve suits its half of the range.
 
 **Only tested:**
 - A hint's words, including the cell, the mark and the steps that they give. The tests read printed
@@ -129,9 +137,9 @@ hints never run out.
 - That a number is refused as too few only if the program's deductions can't finish from any choice of
   that many samples. The tests try every choice on some small stones. Now and then, a person could
   solve the stone from fewer.
-- The opening line, the words and exit code of a refusal, and the choice of a seed for a number.
+- The opening line, the words and exit code of a refusal, and that the seeds chosen for a number vary.
 - That the puzzle or the refusal comes within two seconds. On 60,000 large stones, finding the fewest
-  samples took at most 0.11 s. The slowest whole answer that was timed took 0.4 s, or 0.7 s with no seed.
+  samples took at most 0.11 s. The slowest whole answer that was timed took 0.4 s, or 0.9 s with no seed.
 - That making a puzzle always comes to an end without a crash, and that the usual samples are few.
 - The slice. In shades, each cell's band is checked, and in color, each pixel.
 
@@ -142,6 +150,8 @@ and `slice` draw the stone, and `main` reads and prints the lines.
 
 `fewest` searches for a stone's fewest samples, with `trial`, a quick version of the deductions for a
 known stone. Tests compare `trial` with `deduce`, so a change to one has to be made in both.
+`reserves` lists seeds that suit the ends of each size's range of samples. After a change to those, or
+to how a seed is chosen, also run slow/sample_ranges.sh.
 
 Four files are only for the prover: `soundness` shows that the deductions are right, `progress` that
 they never stall, `settling` that a chain has none spare, and `layout` says what a printed grid has

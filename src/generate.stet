@@ -1,4 +1,6 @@
 // Grows a stone from a seed, and leaves only the samples that its puzzle needs.
+part reserves
+
 import random
 import ./deduce
 import ./fewest
@@ -6,11 +8,13 @@ import ./grid { Cell, Grid, Side }
 import ./puzzle { Puzzle, Sample, is_answer }
 import ./stone { Band, Stone }
 
-// `tries` is how many stones to look through for a number of samples, which takes under a second.
-pub table StoneSize | width: Side | height: Side | bands: Band | tries: u64 {
-  small             | 8           | 8            | 3           | 500
-  medium            | 13          | 11           | 4           | 100
-  large             | 17          | 16           | 5           | 20
+// With no seed, a stone can have from `least` to `most` samples. `tries` is how many stones to look
+// through for that number before taking a reserve, and is low enough to answer within two seconds.
+pub table StoneSize | width: Side | height: Side | bands: Band | least: Int | most: Int
+    | tries: Int {
+  small  | 8  | 8  | 3 | 2 | 40  | 500
+  medium | 13 | 11 | 4 | 3 | 80  | 100
+  large  | 17 | 16 | 5 | 4 | 160 | 5
 }
 
 pub type SampleCount = Int where it >= 1
@@ -79,28 +83,28 @@ pub fn cut(size: StoneSize, seed: u64?, sample_count: SampleCount?, spare_seed: 
   claim if seed is none and sample_count is some(count) { succeeds == is_offered(size, count) }
 
   count = sample_count else return Specimen(size, seed else spare_seed)
-  Specimen(size, seed else suitable_seed(size, count, spare_seed)).with_samples(count)
+  if seed is some(named) { return Specimen(size, named).with_samples(count) }
+  if count < size.least or count > size.most {
+    fail Refusal {
+      message: "With no seed, a {size.name} stone can have {size.least} to {size.most} samples.",
+    }
+  }
+
+  chosen = Specimen(size, suitable_seed(size, count, spare_seed))
+  chosen.with_samples(count) catch _ { panic("the stone was chosen to suit this number") }
 }
 
-// Returns the first seed from this one on whose stone can have this many samples.
-fn suitable_seed(size: StoneSize, count: SampleCount, first: u64) -> u64 {
-  var has_room = false
-  for later in 0..size.tries {
-    seed = first +% later
+// Returns the first seed from the spare on whose stone can have this many samples, or else a
+// reserve.
+fn suitable_seed(size: StoneSize, count: SampleCount, spare_seed: u64) -> u64 {
+  nearby = List.filled_by(size.tries, later => spare_seed +% u64(later))
+  for seed in nearby + reserve_seeds(size, spare_seed) {
     var rng = random.new(seed)
     full = fully_drilled(grow(size, edit rng))
-    if count > full.samples.size { continue }
-    if fewest.samples(full).size <= count { return seed }
-    has_room = true
+    if count <= full.samples.size and fewest.samples(full).size <= count { return seed }
   }
 
-  lack = if has_room {
-    "can be solved from {count.with_noun("sample", "samples")} without guessing"
-  } else {
-    "has {count} hollow cells to take samples from"
-  }
-
-  fail Refusal { message: "I tried {size.tries} {size.name} stones, and none {lack}." }
+  panic("the reserves cover the size's whole range")
 }
 
 fn Specimen.with_samples(self, count: SampleCount) -> Specimen {

@@ -115,7 +115,7 @@ test "any number of samples is given exactly, on the same stone, or is refused" 
 }
 
 test "with no seed, a stone is chosen that can have the number" {
-  (size, count) = each((StoneSize.small, 2), (:small, 41), (:medium, 4), (:large, 6), (:large, 155))
+  (size, count) = each((StoneSize.small, 2), (:small, 40), (:medium, 4), (:large, 6), (:large, 155))
   chosen = cut(size, none, count, 2)
   expect cut(size, 2, count, 0) fails Refusal { .. }
   expect chosen.puzzle.samples.size == count and chosen == cut(size, chosen.seed, count, 0)
@@ -155,6 +155,25 @@ test "with no seed, only the size and the number decide whether there's a puzzle
       expect cut(size, none, count, spare_seed).puzzle.samples.size == count
     }
   }
+}
+
+test "each reserve stone can have every number in its half of the range" {
+  size = each(StoneSize.all)
+  middle = size.most / 2
+  (seeds, least, most) =
+    each((sparse_seeds(size), size.least, middle), (roomy_seeds(size), middle, size.most))
+  var rng = random.new(seeds[each(0..seeds.size)])
+  full = fully_drilled(grow(size, edit rng))
+  needed = fewest.samples(full)
+  expect needed.size <= least and most <= full.samples.size
+  expect deduce.can_finish(Puzzle { ..full, samples: needed })
+}
+
+test "the spare seed picks among all of the reserves" {
+  size = each(StoneSize.all)
+  picked = List.filled_by(100, spare_seed => reserve_seeds(size, u64(spare_seed)))
+  expect Set.of(picked.map(seeds => seeds[0])).size == sparse_seeds(size).size
+  expect Set.of(picked.map(seeds => seeds[1])).size == roomy_seeds(size).size
 }
 
 // A model of the small size, which shares nothing with the program. A set of cells is 64 bits, with

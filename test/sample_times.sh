@@ -10,9 +10,11 @@ for seed in 25016 40085 42378 10511; do
   test "$(grep -c "^A large stone, from seed $seed, with\|^The large stone from seed $seed " out)" = 10
 done
 
+# These numbers mostly take the whole search, and then a reserve, which still has to vary.
 for count in 4 5 160; do
   yes "new large samples $count" | head -n 10 | timeout 20 "$PROGRAM" > out
   test "$(grep -c "^A large stone, from seed [0-9]*, with $count samples" out)" = 10
+  test "$(grep '^A large stone' out | sort -u | wc -l)" -ge 5
 done
 
 # Many samples give why the most deductions to look through.

@@ -1,12 +1,18 @@
 #!/bin/sh
 # With no seed, each end of each size's range gives a puzzle every time, from a variety of seeds.
+# This takes about a minute, so it's run by hand, after `stet build`.
 set -e
+
+PROGRAM=$(realpath "${PROGRAM:-tmp/main}")
+folder=$(mktemp -d)
+trap 'rm -r "$folder"' EXIT
+cd "$folder"
 
 expect_puzzles() {
   : > seeds
   for _ in $(seq 20); do
     "$PROGRAM" --size "$1" --samples "$2" < /dev/null > chosen
-    test "$(grep '^ *[0-9]' chosen | cut -c 3- | grep -o '[1-5]' | wc -l)" = "$2"
+    test "$(grep '^[ 1][0-9] ' chosen | cut -c 3- | grep -o '[1-5]' | wc -l)" = "$2"
     seed=$(sed -n "s/^A $1 stone, from seed \([0-9]*\), with $2 samples\.$/\1/p" chosen)
     echo "$seed" >> seeds
 
