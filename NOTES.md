@@ -54,6 +54,8 @@ None.
 - `new` keeps the size unless it's given one. A size and a seed always give the same puzzle.
 - `--samples N` and `new [SIZE] [SEED] samples N` take a whole number from 1. The opening line then
   ends "with 10 samples." or "with 1 sample." A `new` that doesn't say `samples` gives the usual ones.
+- With no seed, 0 and negative numbers are refused with the size's range, like any others outside it.
+  A number that's too long for 64 bits counts as one that can't be read.
 - A seed's usual number gives its usual samples. From there up, one more keeps them all and adds one.
   Below it, they needn't be among the usual ones.
 - A number that can't be read or given gets one line that says why, and gives a named seed's limit.

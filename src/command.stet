@@ -1,13 +1,13 @@
 // Reads the lines that the solver types.
 import printf
-import ./generate { SampleCount, StoneSize }
+import ./generate { StoneSize }
 import ./grid { Cell, Grid, rectangle }
 import ./hint { Extent }
 import ./puzzle { Mark }
 
 pub type Command =
   | mark(List<Cell>, Mark?)
-  | new(StoneSize?, u64?, SampleCount?)
+  | new(StoneSize?, u64?, Int?)
   | undo
   | hint(Extent)
   | nudge
@@ -118,7 +118,8 @@ const why_advice = "Give why just one cell, as in: why c4"
 
 fn parse_new(words: [Str]) -> Command {
   at = words.find_where(word => word == "samples") else words.size
-  count = parse_sample_count(words[at..])
+  has_seed = words[..at].any(word => word.to_u64() is not none)
+  count = parse_sample_count(words[at..], has_seed)
   match words[..at] {
     [] => :new(none, none, count)
     [word] if StoneSize.from_name(word) is some(size) => :new(size, none, count)
@@ -131,11 +132,12 @@ fn parse_new(words: [Str]) -> Command {
   }
 }
 
-// Reads the word "samples" and all that follows it, if there is such a word.
-fn parse_sample_count(words: [Str]) -> SampleCount? {
+// Reads the word "samples" and all that follows it, if there is such a word. With no seed, a number
+// below 1 is let through, to be refused like any other that's outside the size's range.
+fn parse_sample_count(words: [Str], has_seed: Bool) -> Int? {
   match words {
     [] => none
-    [_, digits] if digits.to_int() is some(count) and count >= 1 => count
+    [_, digits] if digits.to_int() is some(count) and (count >= 1 or not has_seed) => count
     else => fail BadCommand {
       message: "End the line with samples and one whole number from 1, as in: new samples 10",
     }

@@ -43,8 +43,8 @@ test "a line with any wrong word is refused whole" {
     "why a1 99999999999999999999",
     "new huge",
     "new 1 2",
-    "new samples 0",
-    "new samples -1",
+    "new 1 samples 0",
+    "new small 1 samples -1",
     "new samples 1.5",
     "new samples 99999999999999999999",
     "new samples 10 small",

@@ -17,7 +17,7 @@ pub table StoneSize | width: Side | height: Side | bands: Band | least: Int | mo
   large  | 17 | 16 | 5 | 4 | 160 | 5
 }
 
-pub type SampleCount = Int where it >= 1
+type SampleCount = Int where it >= 1
 
 // Why a puzzle can't have the number of samples that was asked for.
 pub data Refusal { message: Text }
@@ -66,7 +66,7 @@ pub fn Specimen.new(size: StoneSize, seed: u64) -> Specimen {
 
 // Returns the stone of this size and seed, with this many samples, or else with its usual ones.
 // If there's no seed, it chooses one, starting from the spare.
-pub fn cut(size: StoneSize, seed: u64?, sample_count: SampleCount?, spare_seed: u64) -> Specimen {
+pub fn cut(size: StoneSize, seed: u64?, sample_count: Int?, spare_seed: u64) -> Specimen {
   claim if succeeds {
     result.size == size
       and result.seed == (seed else result.seed)
@@ -107,7 +107,7 @@ fn suitable_seed(size: StoneSize, count: SampleCount, spare_seed: u64) -> u64 {
   panic("the reserves cover the size's whole range")
 }
 
-fn Specimen.with_samples(self, count: SampleCount) -> Specimen {
+fn Specimen.with_samples(self, count: Int) -> Specimen {
   claim if succeeds {
     identical(result.stone, @stone)
       and result.size == @size

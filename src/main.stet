@@ -2,16 +2,16 @@
 import cli
 import io
 import system
-import ./generate { SampleCount, StoneSize }
+import ./generate { StoneSize }
 import ./session { Session }
 
 // Inside the Agate: recover the outline of a hollow from a few samples of its bands.
 data Options {
   size: StoneSize = :small,  // how large a stone to cut
   seed: u64?,                // which stone to cut, or else a random one
-  samples: SampleCount?,     // how many samples to give, or else the usual number
+  samples: Int?,             // how many samples to give, or else the usual number (at least 1)
   color: Color = :auto,      // whether to draw the finished stone in color
-}
+} where seed is none or (samples else 1) >= 1, "--samples must be at least 1"
 
 type Color = auto | on | off
 

@@ -148,6 +148,8 @@ test "a number of samples that's refused gets one line, and no game" with scenar
 test "with no seed, a number outside the range is refused with that range" with scenarios {
   with_tool(() => {
     for (options, range) in [
+      ("--samples 0", "a small stone can have 2 to 40"),
+      ("--samples -1", "a small stone can have 2 to 40"),
       ("--size large --samples 3", "a large stone can have 4 to 160"),
       ("--size large --samples 161", "a large stone can have 4 to 160"),
       ("--size medium --samples 2", "a medium stone can have 3 to 80"),
@@ -165,6 +167,8 @@ test "a named seed keeps its own limits, whatever the range" with scenarios {
     expect screen.puzzle.innermost == 3 and screen.puzzle.area == 9 and screen.left == 21
     expect run_command("--seed 1 --samples 37").stderr
       == "agate: The small stone from seed 1 has only 36 hollow cells to take samples from.\n"
+    expect run_command("--seed 1 --samples 0").stderr
+      == "agate: --samples must be at least 1 (see --help)\n"
   })
 }
 

@@ -7,7 +7,7 @@ import ./chain { Link }
 import ./command { Command }
 import ./deduce
 import ./game { Game }
-import ./generate { SampleCount, StoneSize }
+import ./generate { StoneSize }
 import ./grid { Cell }
 import ./hint { Extent }
 import ./puzzle { Mark, Puzzle }
@@ -31,7 +31,7 @@ pub type Session { game: Game, in_color: Bool }
 pub fn Session.new(
   size: StoneSize,
   seed: u64?,
-  sample_count: SampleCount? = none,
+  sample_count: Int? = none,
   spare_seed: u64 = 0,
   in_color: Bool = false,
 ) -> Session {
@@ -131,7 +131,7 @@ fn Session.restart(
   edit self,
   size: StoneSize,
   seed: u64?,
-  sample_count: SampleCount?,
+  sample_count: Int?,
   spare_seed: u64,
 ) -> Text {
   // A refusal leaves the game and its undo as they were.

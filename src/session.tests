@@ -62,9 +62,12 @@ test "a number of samples that's refused leaves the game and its undo" {
       "new 1 samples 5",
       "The small stone from seed 1 needs at least 6 samples to be solved without guessing.",
     ),
+    ("new samples -1", "With no seed, a small stone can have 2 to 40 samples."),
+    ("new medium samples 0", "With no seed, a medium stone can have 3 to 80 samples."),
     ("new samples 1", "With no seed, a small stone can have 2 to 40 samples."),
     ("new samples 41", "With no seed, a small stone can have 2 to 40 samples."),
     ("new large samples 273", "With no seed, a large stone can have 4 to 160 samples."),
+    ("new 1 samples 0", advice),
     ("new samples", advice),
     ("new samples x", advice),
     ("new samples 10 samples 12", advice),
