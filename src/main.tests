@@ -92,6 +92,28 @@ test "NO_COLOR turns the color off at a terminal, and --color overrides both" wi
   })
 }
 
+// The input is piped, so that the terminal shows only what the program prints.
+fn shown_at_terminal(command_line: Str, input: Str) -> Text {
+  process = start_command(command_line, piped_input: input, has_terminal: true)
+  _ = process.wait_for_exit(1s)
+  process.terminal_output()
+}
+
+test "a dumb terminal gets the slice in shades, unless color is forced" with scenarios {
+  input = each("reveal\n", "hollow d3+2 e3+2 c5+2 d5+2 e5+2 f5+2\nrock rest\n")
+  with_tool(() => {
+    plain = shown_at_terminal("TERM=dumb --seed 1 --color off", input)
+    expect plain.contains("███░░░") and not plain.contains("\u{1b}")
+    expect shown_at_terminal("TERM=dumb --seed 1", input) == plain
+
+    colored = shown_at_terminal("TERM=dumb --seed 1 --color on", input)
+    expect colored.contains("\u{1b}[38;5;")
+    for term in ["xterm", "vt100", "dumb-emacs-ansi", ""] {
+      expect shown_at_terminal("TERM={term} --seed 1", input) == colored
+    }
+  })
+}
+
 test "a random stone names the seed that gives it again" with scenarios {
   with_tool(() => {
     first = run_command("").stdout
