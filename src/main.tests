@@ -114,6 +114,42 @@ test "a dumb terminal gets the slice in shades, unless color is forced" with sce
   })
 }
 
+table Typed | line: Str {
+  reveal    | "reveal"
+  hint      | "hint all"
+  why       | "why a1"
+  spots     | "spots"
+  help      | "help"
+  new       | "new"
+  refused   | "new samples 1"
+  escape    | "rock \u{1b}[31m"
+}
+
+table Setup      | command_line: Str {
+  usual          | ""
+  auto           | "--color auto"
+  off            | "--color off"
+  empty_no_color | "NO_COLOR="
+  true_color     | "COLORTERM=truecolor"
+  help           | "--help"
+  refused        | "--samples 99"
+  escape         | "--size '\u{1b}[31m'"
+}
+
+test "nothing puts an escape code on a dumb terminal, unless color is asked for" (
+  seed: u64,
+  setup: Setup,
+  typed: List<Typed>,
+) with scenarios {
+  // The hints at the end solve the stone.
+  input = typed.map(each => "{each.line}\n").join("") + "hint all\n".repeat(64)
+  with_tool(() => {
+    shown = shown_at_terminal("TERM=dumb {setup.command_line} --seed {seed}", input)
+    expect not shown.contains("\u{1b}")
+    expect shown.contains("Solved!") == (setup is not :help | :refused | :escape)
+  })
+}
+
 test "a random stone names the seed that gives it again" with scenarios {
   with_tool(() => {
     first = run_command("").stdout
