@@ -21,6 +21,7 @@ None.
 12. The same size, seed and number always give the same puzzle.
 13. With no seed, only the size and the number decide whether I get a puzzle.
 14. A named seed keeps its puzzles and its limits from one version of the program to the next.
+15. I get no escape codes on a terminal that says it's dumb, unless I ask for color.
 
 ## Other rules
 - The hollow may close around some rock, as it does at F11 in large seed 319.

@@ -9,7 +9,8 @@ puzzle prints as a striped slice of stone.
     tmp/main --size medium --seed 7   # the sizes are small, medium and large
     tmp/main --size large --samples 40
 
-The slice is in color on a terminal, unless NO_COLOR is set. `--color on` or `off` overrides that.
+The slice is in color on a terminal, unless NO_COLOR is set or TERM is `dumb`. `--color on` or `off`
+overrides that.
 
 ## The rules
 - A sample gives its cell's band: the exact number of steps (up, down, left or right) to the nearest
@@ -142,6 +143,7 @@ hints never run out.
   samples took at most 0.11 s. The slowest whole answer that was timed took 0.4 s, or 0.9 s with no seed.
 - That making a puzzle always comes to an end without a crash, and that the usual samples are few.
 - The slice. In shades, each cell's band is checked, and in color, each pixel.
+- That a dumb terminal gets no escape codes, unless you ask for color.
 
 ## The code
 In src/, `stone` has the rules of the bands, `deduce` the deductions, and `generate` makes the

@@ -19,8 +19,9 @@ Options is cli.Cli { size as "--size", color as "--color" }
 
 fn Color.is_wanted(self) -> Bool {
   match self {
-    :auto =>
-      Terminal.is_terminal(:output) and not (Env.get("NO_COLOR") is some(value) and value != "")
+    :auto => Terminal.is_terminal(:output)
+      and not (Env.get("TERM") is some(term) and term == "dumb")
+      and not (Env.get("NO_COLOR") is some(value) and value != "")
     :on => true
     :off => false
   }

@@ -1,4 +1,5 @@
 // These tests run the real main on a simulated machine.
+import system { FakeEnv }
 import server/scenarios { CommandResult, becomes_true, run_command, start_command }
 import ./screens { read_screen }
 
@@ -112,6 +113,12 @@ test "a dumb terminal gets the slice in shades, unless color is forced" with sce
       expect shown_at_terminal("TERM={term} --seed 1", input) == colored
     }
   })
+}
+
+// The simulated machine always sets TERM at a terminal.
+test "a terminal with no TERM gets color" with Env = FakeEnv {} {
+  Terminal.is_terminal.answer_next(true)
+  expect Color.auto.is_wanted()
 }
 
 table Typed | line: Str {
