@@ -237,6 +237,19 @@ test "a named seed keeps its own limits, whatever the range" with scenarios {
   })
 }
 
+// A person can solve this stone from the 1s at D3, E4 and F5, though the hints can't.
+test "too few samples are refused as too few for the hints" with scenarios {
+  with_tool(() => {
+    stderr =
+      "agate: The small stone from seed 82 needs at least 5 samples for the hints to solve it.\n"
+    for count in [3, 4] {
+      expect run_command("--seed 82 --samples {count}") == CommandResult { exit_code: 2, stderr }
+    }
+
+    expect read_screen(run_command("--seed 82 --samples 5").stdout).left == 59
+  })
+}
+
 test "each help tells how to choose the number of samples" with scenarios {
   with_tool(() => {
     expect run_command("--help").stdout.contains("--samples N")

@@ -60,7 +60,11 @@ test "a number of samples that's refused leaves the game and its undo" {
     ),
     (
       "new 1 samples 5",
-      "The small stone from seed 1 needs at least 6 samples to be solved without guessing.",
+      "The small stone from seed 1 needs at least 6 samples for the hints to solve it.",
+    ),
+    (
+      "new large 42 samples 5",
+      "The large stone from seed 42 needs at least 6 samples for the hints to solve it.",
     ),
     ("new samples -1", "With no seed, a small stone can have 2 to 40 samples."),
     ("new medium samples 0", "With no seed, a medium stone can have 3 to 80 samples."),
