@@ -83,6 +83,30 @@ test "a number of samples that's refused leaves the game and its undo" {
   expect read_screen(session.say("undo")).left == 57
 }
 
+test "a named seed's refusal says only what playing that stone bears out" (seed: u64) {
+  var session = Session(:small, seed), given = List<Int>(), refusals = Map<Int, Text>()
+  hollow_size = session.game.specimen.stone.bands.size
+  for count in 1..=hollow_size + 1 {
+    reply = session.say("new {seed} samples {count}")
+    if reply.lines().size == 1 { refusals[count] = reply } else { given.push(count) }
+  }
+
+  for count, reply in refusals {
+    expect reply
+      == "The small stone from seed {seed} "
+        + if count < given[0] {
+          "needs at least {given[0]} samples for the hints to solve it."
+        } else {
+          "has only {hollow_size} hollow cells to take samples from."
+        }
+  }
+
+  // fewest.tests checks that no choice of fewer would do.
+  _ = session.say("new {seed} samples {given[0]}")
+  for _ in 0..64 { _ = session.say("hint all") }
+  expect session.game.is_solved()
+}
+
 test "new gives a large stone with its fewest samples" {
   var session = Session(:small, 1)
   screen = read_screen(session.say("new large samples 4"))
