@@ -50,9 +50,9 @@ lie. `help` lists the other commands, such as `undo`, `check`, `reveal` and `new
 samples. The small stone above usually has 7, and can have from 6 up to all 36 of its hollow cells.
 From the usual number up, one more keeps them all and adds one. Below it, they may be quite different.
 
-Every puzzle can be solved without guessing, so each stone has a fewest. That's seldom more than three
-below its usual number, and sometimes is that number. If you ask for too few or too many, one line
-tells you the stone's limit.
+Each stone needs some number of samples for the hints to solve it, by their five reasons, and can't have
+fewer, even if you could reason it out from fewer. That's seldom more than three below its usual number,
+and sometimes is that number. If you ask a seed for too few or too many, one line tells you its limit.
 
 With no seed, the program chooses a stone that can have your number. A small one can have 2 to 40
 samples, a medium one 3 to 80, and a large one 4 to 160. Every number in that range gives a puzzle, and
@@ -135,9 +135,8 @@ hints never run out.
 - That a size and a seed always give the same puzzle. 22 seeds of each size are pinned, with their
   usual samples and with two other numbers.
 - That the usual number gives just the usual samples, and that one more keeps all of those before it.
-- That a number is refused as too few only if the program's deductions can't finish from any choice of
-  that many samples. The tests try every choice on some small stones. Now and then, a person could
-  solve the stone from fewer.
+- That a named seed refuses a number as too few only if the hints can't solve its stone from any choice
+  of that many samples. The tests try every choice on some small stones.
 - The opening line, the words and exit code of a refusal, and that the seeds chosen for a number vary.
 - That the puzzle or the refusal comes within two seconds. On 60,000 large stones, finding the fewest
   samples took at most 0.11 s. The slowest whole answer that was timed took 0.4 s, or 0.9 s with no seed.

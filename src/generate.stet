@@ -142,7 +142,7 @@ fn Specimen.with_samples(self, count: Int) -> Specimen {
 
   if count < needed.size {
     fail Refusal {
-      message: "{name} needs at least {needed.size} samples to be solved without guessing.",
+      message: "{name} needs at least {needed.size} samples for the hints to solve it.",
     }
   }
 
