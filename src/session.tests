@@ -165,6 +165,16 @@ test "the rules can be read again, and each command in the help is understood" {
   }
 }
 
+test "the help warns that new drops the marks, even on the same stone" {
+  var session = Session(:small, 1)
+  _ = session.say("hollow d1")
+  expect read_screen(session.say("new 1 samples 10")).left == 54
+  expect session.say("undo") == "There's nothing to undo."
+
+  warning = "new drops your marks, even on the same stone, and undo can't bring them back."
+  expect session.say("help").cut_text("\n\n").1?.lines().has(warning) == true
+}
+
 test "no line breaks the session" (lines: List<Text>) {
   var session = Session(:small, 1)
   for line in lines {
