@@ -175,6 +175,26 @@ test "the help warns that new drops the marks, even on the same stone" {
   expect session.say("help").cut_text("\n\n").1?.lines().has(warning) == true
 }
 
+test "the help warns of each command that loses marks for good" {
+  var session = Session(:small, 1)
+  (commands, some(notes)) = session.say("help").cut_text("\n\n") else panic("the help has no notes")
+  usages = commands.lines().map(line => line.cut_text("  ").0.replace("[", "").replace("]", ""))
+  var line = copy usages[each(0..usages.size)]
+  for (blank, word) in [("CELLS", "a1-h8"), ("CELL", "a1"), ("SIZE", "small"), ("SEED", "1")] {
+    line = line.replace(blank, word)
+  }
+
+  _ = session.say("hollow d1 a1")
+  marks = session.game.marks
+  _ = session.respond(line.replace("samples N", "samples 10").replace("N", "1"), 1)
+
+  // Undo is the one command that's meant to take marks back.
+  if session.game.marks != marks and line != "undo" {
+    _ = session.say("undo")
+    expect session.game.marks == marks or notes.contains("{line.cut(' ').0} drops your marks")
+  }
+}
+
 test "no line breaks the session" (lines: List<Text>) {
   var session = Session(:small, 1)
   for line in lines {
