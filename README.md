@@ -46,8 +46,11 @@ everything within two steps of D3 is hollow. These lines mark that, ask for a hi
 lie. `help` lists the other commands, such as `undo`, `check`, `reveal` and `new`.
 
 ## Easier or harder
-`--samples N`, or `new [SIZE] [SEED] samples N` during play, gives the same stone with exactly N
-samples. The small stone above usually has 7, and can have from 6 up to all 36 of its hollow cells.
+`--samples N`, or `new [SIZE] [SEED] samples N` during play, gives a puzzle with exactly N samples.
+Only naming the seed keeps the stone, as in `new 1 samples 10`. And `new` drops your marks, even on the
+same stone, and `undo` can't bring them back.
+
+The small stone above usually has 7 samples, and can have from 6 up to all 36 of its hollow cells.
 From the usual number up, one more keeps them all and adds one. Below it, they may be quite different.
 
 Each stone needs some number of samples for the hints to solve it, by their five reasons, and can't have

@@ -42,6 +42,8 @@ pub const help = """
   rules              print the rules
   quit               (q) leave
 
+  new drops your marks, even on the same stone, and undo can't bring them back.
+
   CELLS is any number of these:
     c4     one cell
     a1-c2  the rectangle with those corners
