@@ -33,6 +33,17 @@ test "lines are answered until quit or the end of the input" with scenarios {
   })
 }
 
+test "commands have short forms, in either case" with scenarios {
+  quit = each("q", "exit")
+  with_tool(() => {
+    played = run_command("--seed 1", input: "R A1,B1\nu\nU\n{quit}\nshow\n")
+    [.., marked, undone, nothing, ""] =
+      played.stdout.split_text("\n\n") else panic("too few replies")
+    expect read_screen(marked).left == 55 and read_screen(undone).left == 57
+    expect nothing == "There's nothing to undo." and played.exit_code == 0
+  })
+}
+
 const first_slice = """
                    ::::::
                  ::::::::::

@@ -30,12 +30,66 @@ test "a line that changes nothing says why" {
   expect session.say("undo") == "There's nothing to undo."
 }
 
+test "a sample is only mentioned when it's why nothing changed" {
+  var session = Session(:small, 1)
+  expect session.say(each("hollow c3", "clear rest")) == "Nothing changed."
+  expect session.say("clear c3") == "Nothing changed. A sample is always hollow."
+  screen = read_screen(session.say("rock c3 a1"))
+  expect screen.marks[cell_of("A1")] == :rock and screen.left == 56
+  expect screen.puzzle.band_sampled_at(cell_of("C3")) == 2
+}
+
+test "a line that can't be read gets advice, and leaves nothing to undo" {
+  var session = Session(:small, 1)
+  advice = "Name them like c4, a1-c2, d5+2 or rest."
+  expect session.say("hollow") == "Which cells? {advice}"
+  expect session.say("rock a1 - b2") == "I can't find - on this grid. {advice}"
+  expect session.say("hint 2") == "That isn't a command. Type help for the list."
+  expect session.say("undo") == "There's nothing to undo."
+}
+
+test "a solved stone still shows its spots, and can be changed and solved again" {
+  var session = Session(:small, 1)
+  for line in ["hollow d3+2 e3+2 c5+2 d5+2 e5+2 f5+2", "rock rest"] { _ = session.say(line) }
+  ending = "\n{session.say("reveal")}\n\nSolved! Type new for another stone, or quit."
+  spots = read_screen(session.say("spots"))
+  expect spots.starred.map(cell => cell.name()) == ["D3", "E3", "D4", "E4", "C5", "D5", "E5", "F5"]
+  expect spots.below == ending
+
+  cleared = read_screen(session.say("clear a1"))
+  expect cleared.left == 1 and cleared.below == ""
+  expect session.say("nudge") == "Think about the whole of band 3."
+  hinted = read_screen(session.say("hint"))
+  expect hinted.marks[cell_of("A1")] == :rock and hinted.below == ending
+}
+
 test "a new stone keeps the size, and forgets the marks" {
   var session = Session(:medium, 1)
   _ = session.say("rock a1")
   expect session.say("new") == Session(:medium, 99).opening()
   expect session.say("undo") == "There's nothing to undo."
   expect session.say("new small 5").starts_with("A small stone, from seed 5.")
+}
+
+test "new takes a size and then a seed, in any case and with leading zeros" {
+  var session = Session(:small, 1)
+  for line in ["new 7 medium", "new -1", "new 18446744073709551616"] {
+    expect session.say(line)
+      == "Give new a size (small, medium or large), a seed, or both, as in: new medium 7"
+  }
+
+  screen = read_screen(session.say("new LARGE 007 SAMPLES 8"))
+  expect screen.above == "A large stone, from seed 7, with 8 samples." and screen.left == 264
+}
+
+test "when new has two mistakes, the number of samples is the one that's named" {
+  var session = Session(:small, 1)
+  for line in ["new huge samples x", "new 7 medium samples 0", "new 1 2 samples -1"] {
+    expect session.say(line).starts_with("End the line with samples")
+  }
+
+  // With no seed, 0 isn't a mistake in the line.
+  expect session.say("new huge samples 0").starts_with("Give new a size")
 }
 
 test "new can choose the number of samples, for that stone only" {
@@ -223,6 +277,23 @@ test "a hint clears wrong marks first, and undo brings them back" {
   expect session.say("undo") == before
 }
 
+test "a hint on a full grid names every wrong mark, and one undo brings them all back" {
+  var session = Session(:small, 1)
+  full = session.say("rock rest")
+  expect session.say(each("check", "nudge")) == "29 marks are wrong."
+  reply = session.say("hint")
+  expect reply.lines()[..2] == [
+    "First I've cleared 29 wrong marks: D1, E1, C2, D2, E2, F2, B3, D3, E3, F3, B4,",
+    "D4, E4, F4, A5, B5, C5, D5, E5, F5, G5, B6, D6, E6, F6, G6, C7, E7, F7.",
+  ]
+
+  screen = read_screen(reply)
+  expect screen.marks[cell_of("C2")] == :hollow and screen.left == 28
+  expect session.say("undo") == full
+  expect read_screen(full).below
+    == "Every cell is marked, but that isn't the hollow. Try check, undo or hint."
+}
+
 test "hint all clears wrong marks, marks its whole deduction, and is one change" {
   var session = Session(:small, 1), by_hand = Session(:small, 1)
   before = session.say("rock d1")
@@ -283,6 +354,14 @@ test "why uses two deductions, or one once the marks allow it" {
   for line in ["hollow f4 g5", "rock h4"] { _ = session.say(line) }
   expect session.say("why h4")
     .starts_with("H4 is rock, by 1 deduction.\n1. Rock: H4 (the wall of the 1 at G4)\n")
+}
+
+test "why settles rock that the hollow closes around" {
+  var session = Session(:large, 319)
+  reply = session.say("why f11")
+  expect reply.starts_with("F11 is rock, by 8 deductions.\n")
+  expect reply.contains("\n8. Rock: F11 (the wall of H8)\nDeduction 8 of 8.")
+  expect read_screen(reply).left == 153
 }
 
 test "why says that a mark is wrong, and leaves the wrong marks where they are" {
