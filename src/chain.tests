@@ -1,8 +1,9 @@
 // Compares chains with the deductions that a doubting solver finds, in reasons.tests.
 import random
-import ./generate { Specimen, StoneSize }
+import ./generate { Specimen }
 import ./hint
 import ./reasons { Argument, possible_arguments }
+import ./request { StoneSize }
 
 fn after(take marks: Marks, argument: Argument) -> Marks {
   for cell in argument.fits { marks[cell] = argument.mark }

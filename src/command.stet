@@ -1,13 +1,13 @@
 // Reads the lines that the solver types.
 import printf
-import ./generate { StoneSize }
 import ./grid { Cell, Grid, rectangle }
 import ./hint { Extent }
 import ./puzzle { Mark }
+import ./request { Request, StoneSize }
 
 pub type Command =
   | mark(List<Cell>, Mark?)
-  | new(StoneSize?, u64?, Int?)
+  | new(Request)
   | undo
   | hint(Extent)
   | nudge
@@ -51,15 +51,15 @@ pub const help = """
     rest   every cell that has no mark yet
   """
 
-// The word "rest" stands for the open cells.
-pub fn parse(line: Str, grid: Grid, open: [Cell]) -> Command {
+// The word "rest" stands for the open cells, and `new` keeps this size unless it names another.
+pub fn parse(line: Str, grid: Grid, open: [Cell], size: StoneSize) -> Command {
   plain = line.lower_ascii().replace(",", " ")
   words = plain.words().list()
   match words {
     ["hollow" | "h", ..] => :mark(parse_cells(words[1..], grid, open), :hollow)
     ["rock" | "r", ..] => :mark(parse_cells(words[1..], grid, open), :rock)
     ["clear" | "c", ..] => :mark(parse_cells(words[1..], grid, open), none)
-    ["new", ..] => parse_new(words[1..])
+    ["new", ..] => :new(parse_request(words[1..], size))
     ["why", ..] => parse_why(words[1..], grid)
     ["undo" | "u"] => :undo
     ["hint"] => :hint(:one_cell)
@@ -118,30 +118,41 @@ fn parse_why(words: [Str], grid: Grid) -> Command {
 
 const why_advice = "Give why just one cell, as in: why c4"
 
-fn parse_new(words: [Str]) -> Command {
+// A mistake in the number of samples is named before one in the words ahead of it.
+fn parse_request(words: [Str], size: StoneSize) -> Request {
   at = words.find_where(word => word == "samples") else words.size
-  has_seed = words[..at].any(word => word.to_u64() is not none)
-  count = parse_sample_count(words[at..], has_seed)
-  match words[..at] {
-    [] => :new(none, none, count)
-    [word] if StoneSize.from_name(word) is some(size) => :new(size, none, count)
-    [word] if word.to_u64() is some(seed) => :new(none, seed, count)
-    [first, second] if StoneSize.from_name(first) is some(size) and second.to_u64() is some(seed) =>
-      :new(size, seed, count)
-    else => fail BadCommand {
-      message: "Give new a size (small, medium or large), a seed, or both, as in: new medium 7",
-    }
+  stone_words = words[..at]
+  request = Request {
+    size: stone_words.filter_map(word => StoneSize.from_name(word)).first() else size,
+    seed: stone_words.filter_map(word => word.to_u64()).first(),
+    sample_count: parse_sample_count(words[at..]),
+  }
+
+  if not request.is_well_formed() { fail BadCommand { message: sample_advice } }
+  if not is_size_then_seed(stone_words) { fail BadCommand { message: stone_advice } }
+  request
+}
+
+// Reads the word "samples" and all that follows it, if there is such a word.
+fn parse_sample_count(words: [Str]) -> Int? {
+  match words {
+    [] => none
+    [_, digits] if digits.to_int() is some(count) => count
+    else => fail BadCommand { message: sample_advice }
   }
 }
 
-// Reads the word "samples" and all that follows it, if there is such a word. With no seed, a number
-// below 1 is let through, to be refused like any other that's outside the size's range.
-fn parse_sample_count(words: [Str], has_seed: Bool) -> Int? {
+// Either may be left out.
+fn is_size_then_seed(words: [Str]) -> Bool {
   match words {
-    [] => none
-    [_, digits] if digits.to_int() is some(count) and (count >= 1 or not has_seed) => count
-    else => fail BadCommand {
-      message: "End the line with samples and one whole number from 1, as in: new samples 10",
-    }
+    [] => true
+    [word] => StoneSize.from_name(word) is not none or word.to_u64() is not none
+    [size, seed] => StoneSize.from_name(size) is not none and seed.to_u64() is not none
+    else => false
   }
 }
+
+const stone_advice =
+  "Give new a size (small, medium or large), a seed, or both, as in: new medium 7"
+
+const sample_advice = "End the line with samples and one whole number from 1, as in: new samples 10"

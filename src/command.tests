@@ -1,5 +1,5 @@
 fn parsed(line: Str) -> Command {
-  parse(line, Grid { width: 3, height: 2 }, [Cell { column: 2, row: 1 }])
+  parse(line, Grid { width: 3, height: 2 }, [Cell { column: 2, row: 1 }], :small)
 }
 
 fn marked(line: Str) -> Text {
@@ -16,14 +16,16 @@ expect marked("h a1+18446744073709551615") == "hollow A1 B1 C1 A2 B2 C2"
 expect parsed("") == :show
 expect parsed("WHY b1") == :why(Cell { column: 1, row: 0 }, none)
 expect parsed("why b1 3") == :why(Cell { column: 1, row: 0 }, 3)
-expect parsed("new") == :new(none, none, none)
-expect parsed("new large") == :new(:large, none, none)
-expect parsed("new 7") == :new(none, 7, none)
-expect parsed("new medium 7") == :new(:medium, 7, none)
-expect parsed("new samples 1") == :new(none, none, 1)
-expect parsed("new large SAMPLES 15") == :new(:large, none, 15)
-expect parsed("new 7 samples 15") == :new(none, 7, 15)
-expect parsed("new medium 7 samples 15") == :new(:medium, 7, 15)
+expect parsed("new") == :new(Request { size: :small })
+expect parsed("new large") == :new(Request { size: :large })
+expect parsed("new 7") == :new(Request { size: :small, seed: 7 })
+expect parsed("new medium 7") == :new(Request { size: :medium, seed: 7 })
+expect parsed("new samples 1") == :new(Request { size: :small, sample_count: 1 })
+expect parsed("new large SAMPLES 15") == :new(Request { size: :large, sample_count: 15 })
+expect parsed("new 7 samples 15") == :new(Request { size: :small, seed: 7, sample_count: 15 })
+
+expect parsed("new medium 7 samples 15")
+  == :new(Request { size: :medium, seed: 7, sample_count: 15 })
 
 test "a line with any wrong word is refused whole" {
   line = each(

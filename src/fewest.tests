@@ -1,5 +1,6 @@
 import ./deduce
-import ./generate { Specimen, StoneSize }
+import ./generate { Specimen }
+import ./request { StoneSize }
 
 fn full_puzzle(size: StoneSize, seed: u64) -> Puzzle {
   specimen = Specimen(size, seed)

@@ -4,18 +4,10 @@ part reserves
 import random
 import ./deduce
 import ./fewest
-import ./grid { Cell, Grid, Side }
+import ./grid { Cell, Grid }
 import ./puzzle { Puzzle, Sample, is_answer }
-import ./stone { Band, Stone }
-
-// With no seed, a stone can have from `least` to `most` samples. `tries` is how many stones to look
-// through for that number before taking a reserve, and is low enough to answer within two seconds.
-pub table StoneSize | width: Side | height: Side | bands: Band | least: Int | most: Int
-    | tries: Int {
-  small  | 8  | 8  | 3 | 2 | 40  | 500
-  medium | 13 | 11 | 4 | 3 | 80  | 100
-  large  | 17 | 16 | 5 | 4 | 160 | 5
-}
+import ./request { Request, StoneSize }
+import ./stone { Stone }
 
 type SampleCount = Int where it >= 1
 
@@ -64,25 +56,31 @@ pub fn Specimen.new(size: StoneSize, seed: u64) -> Specimen {
   Specimen { size, seed, puzzle: drill(stone, edit rng), stone }
 }
 
-// Returns the stone of this size and seed, with this many samples, or else with its usual ones.
-// If there's no seed, it chooses one, starting from the spare.
-pub fn cut(size: StoneSize, seed: u64?, sample_count: Int?, spare_seed: u64) -> Specimen {
+// Returns the stone that's asked for. If the request has no seed, it chooses one, starting from the
+// random seed.
+pub fn cut(request: Request, random_seed: u64) -> Specimen {
   claim if succeeds {
-    result.size == size
-      and result.seed == (seed else result.seed)
-      and result.sample_count == sample_count
+    result.size == request.size
+      and result.seed == (request.seed else result.seed)
+      and result.sample_count == request.sample_count
   }
 
   // The number of samples never changes the stone.
-  claim if succeeds { identical(result.stone, Specimen(size, result.seed).stone) }
-  claim if sample_count is none {
-    succeeds and identical(result, Specimen(size, seed else spare_seed))
+  claim if succeeds {
+    identical(result.stone, Specimen(request.size, result.seed).stone)
+  }
+
+  claim if request.sample_count is none {
+    succeeds and identical(result, Specimen(request.size, request.seed else random_seed))
   }
 
   // With no seed, only the size and the number decide whether there's a puzzle.
-  claim if seed is none and sample_count is some(count) { succeeds == is_offered(size, count) }
+  claim if request.seed is none and request.sample_count is some(count) {
+    succeeds == is_offered(request.size, count)
+  }
 
-  count = sample_count else return Specimen(size, seed else spare_seed)
+  Request { size, seed, sample_count } = request
+  count = sample_count else return Specimen(size, seed else random_seed)
   if seed is some(named) { return Specimen(size, named).with_samples(count) }
   if count < size.least or count > size.most {
     fail Refusal {
@@ -90,15 +88,15 @@ pub fn cut(size: StoneSize, seed: u64?, sample_count: Int?, spare_seed: u64) -> 
     }
   }
 
-  chosen = Specimen(size, suitable_seed(size, count, spare_seed))
+  chosen = Specimen(size, suitable_seed(size, count, random_seed))
   chosen.with_samples(count) catch _ { panic("the stone was chosen to suit this number") }
 }
 
-// Returns the first seed from the spare on whose stone can have this many samples, or else a
+// Returns the first seed from the random one on whose stone can have this many samples, or else a
 // reserve.
-fn suitable_seed(size: StoneSize, count: SampleCount, spare_seed: u64) -> u64 {
-  nearby = List.filled_by(size.tries, later => spare_seed +% u64(later))
-  for seed in nearby + reserve_seeds(size, spare_seed) {
+fn suitable_seed(size: StoneSize, count: SampleCount, random_seed: u64) -> u64 {
+  nearby = List.filled_by(size.tries, later => random_seed +% u64(later))
+  for seed in nearby + reserve_seeds(size, random_seed) {
     var rng = random.new(seed)
     full = fully_drilled(grow(size, edit rng))
     if count <= full.samples.size and fewest.samples(full).size <= count { return seed }
@@ -181,7 +179,7 @@ fn grow(size: StoneSize, edit rng: random.Rng) -> Stone {
   goal = cell_count * rng.between(45, 58) / 100
   reach = size.bands - 1
 
-  middle = size.middle(rng.below(2), rng.below(2))
+  middle = middle_of(size, rng.below(2), rng.below(2))
   var centers: List<Cell> = [middle]
   var stone = first_diamond(size, middle)
   for _ in 0..4 * cell_count {
@@ -201,8 +199,8 @@ fn grow(size: StoneSize, edit rng: random.Rng) -> Stone {
 // A side of even length has two middle cells, and a lean of 1 picks the earlier one.
 type Lean = Int where 0 <= it <= 1
 
-fn StoneSize.middle(self, left: Lean, up: Lean) -> Cell {
-  Cell { column: (@width - left) / 2, row: (@height - up) / 2 }
+fn middle_of(size: StoneSize, left: Lean, up: Lean) -> Cell {
+  Cell { column: (size.width - left) / 2, row: (size.height - up) / 2 }
 }
 
 fn first_diamond(size: StoneSize, middle: Cell) -> Stone {

@@ -61,7 +61,7 @@ test "the large puzzle of seed 7 never changes" {
 
 test "every size has room for its first diamond, wherever a seed puts it" {
   size = each(StoneSize.all)
-  expect first_diamond(size, size.middle(each(0, 1), each(0, 1))).innermost_area() == 1
+  expect first_diamond(size, middle_of(size, each(0, 1), each(0, 1))).innermost_area() == 1
 }
 
 test "a puzzle has a sizable hollow and few samples, and needs every one" {
@@ -78,11 +78,15 @@ test "a puzzle has a sizable hollow and few samples, and needs every one" {
   }
 }
 
+fn cut_named(size: StoneSize, seed: u64, sample_count: Int) -> Specimen {
+  cut(Request { size, seed, sample_count }, 0)
+}
+
 test "from the usual number up, one more sample keeps them all, on the same stone" {
   (size, seed) = each((StoneSize.small, u64(1)), (:small, 2), (:medium, 7), (:large, 7))
   usual = Specimen(size, seed)
-  expect cut(size, seed, none, 0) == usual
-  expect cut(size, seed, usual.puzzle.samples.size, 0).puzzle == usual.puzzle
+  expect cut(Request { size, seed }, 0) == usual
+  expect cut_named(size, seed, usual.puzzle.samples.size).puzzle == usual.puzzle
 
   var before = usual.puzzle.samples
   for count in before.size + 1..=usual.stone.bands.size {
@@ -96,7 +100,7 @@ test "from the usual number up, one more sample keeps them all, on the same ston
     before = samples
   }
 
-  expect cut(size, seed, before.size + 1, 0) fails Refusal { .. }
+  expect cut_named(size, seed, before.size + 1) fails Refusal { .. }
 }
 
 test "any number of samples is given exactly, on the same stone, or is refused" (seed: u64) {
@@ -116,13 +120,13 @@ test "any number of samples is given exactly, on the same stone, or is refused" 
 
 test "with no seed, a stone is chosen that can have the number" {
   (size, count) = each((StoneSize.small, 2), (:small, 40), (:medium, 4), (:large, 6), (:large, 155))
-  chosen = cut(size, none, count, 2)
-  expect cut(size, 2, count, 0) fails Refusal { .. }
-  expect chosen.puzzle.samples.size == count and chosen == cut(size, chosen.seed, count, 0)
+  chosen = cut(Request { size, sample_count: count }, 2)
+  expect cut_named(size, 2, count) fails Refusal { .. }
+  expect chosen.puzzle.samples.size == count and chosen == cut_named(size, chosen.seed, count)
 }
 
-test "with no seed, a rare number is given even if no stone near the spare seed can have it" {
-  (size, count, spare_seed) = each(
+test "with no seed, a rare number is given even if no stone near the random seed can have it" {
+  (size, count, random_seed) = each(
     (StoneSize.small, 2, u64(29126)),
     (:small, 40, 113),
     (:medium, 3, 74),
@@ -130,8 +134,8 @@ test "with no seed, a rare number is given even if no stone near the spare seed 
     (:large, 5, 0),
     (:large, 160, 11),
   )
-  chosen = cut(size, none, count, spare_seed)
-  expect chosen.puzzle.samples.size == count and chosen == cut(size, chosen.seed, count, 0)
+  chosen = cut(Request { size, sample_count: count }, random_seed)
+  expect chosen.puzzle.samples.size == count and chosen == cut_named(size, chosen.seed, count)
 }
 
 type NearEnd = Int where -1 <= it <= 2
@@ -139,7 +143,7 @@ type NearEnd = Int where -1 <= it <= 2
 test "with no seed, only the size and the number decide whether there's a puzzle" (
   size: StoneSize,
   inward: NearEnd,
-  spare_seed: u64,
+  random_seed: u64,
 ) {
   (least, most) = match size {
     :small => (2, 40)
@@ -148,11 +152,12 @@ test "with no seed, only the size and the number decide whether there's a puzzle
   }
 
   for count in [least + inward, most - inward] {
+    request = Request { size, sample_count: count }
     if inward < 0 {
       message = "With no seed, a {size.name} stone can have {least} to {most} samples."
-      expect (cut(size, none, count, spare_seed).seed.text() catch e { e.message }) == message
+      expect (cut(request, random_seed).seed.text() catch e { e.message }) == message
     } else {
-      expect cut(size, none, count, spare_seed).puzzle.samples.size == count
+      expect cut(request, random_seed).puzzle.samples.size == count
     }
   }
 }
@@ -169,9 +174,9 @@ test "each reserve stone can have every number in its half of the range" {
   expect deduce.can_finish(Puzzle { ..full, samples: needed })
 }
 
-test "the spare seed picks among all of the reserves" {
+test "the random seed picks among all of the reserves" {
   size = each(StoneSize.all)
-  picked = List.filled_by(100, spare_seed => reserve_seeds(size, u64(spare_seed)))
+  picked = List.filled_by(100, random_seed => reserve_seeds(size, u64(random_seed)))
   expect Set.of(picked.map(seeds => seeds[0])).size == sparse_seeds(size).size
   expect Set.of(picked.map(seeds => seeds[1])).size == roomy_seeds(size).size
 }

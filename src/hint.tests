@@ -1,6 +1,7 @@
 import random
 import ./drawings { marks_of, puzzle_of }
-import ./generate { Specimen, StoneSize }
+import ./generate { Specimen }
+import ./request { StoneSize }
 
 fn explained(innermost: Int, area: Int, picture: Str) -> Text? {
   find(puzzle_of(innermost, area, picture), marks_of(picture))?.explanation

@@ -2,7 +2,7 @@
 import cli
 import io
 import system
-import ./generate { StoneSize }
+import ./request { Request, StoneSize }
 import ./session { Session }
 
 // Inside the Agate: recover the outline of a hollow from a few samples of its bands.
@@ -11,7 +11,7 @@ data Options {
   seed: u64?,                // which stone to cut, or else a random one
   samples: Int?,             // how many samples to give, or else the usual number (at least 1)
   color: Color = :auto,      // whether to draw the finished stone in color
-} where seed is none or (samples else 1) >= 1, "--samples must be at least 1"
+}
 
 type Color = auto | on | off
 
@@ -32,14 +32,12 @@ fn random_seed() -> u64 { u64(Random.below(1_000_000)) }
 
 fn main() -> u8 {
   options = cli.read<Options>("agate") catch e { return cli.report(e) }
-  in_color = options.color.is_wanted()
-  var session = Session(
-    options.size,
-    options.seed,
-    options.samples,
-    random_seed(),
-    in_color,
-  ) catch e {
+  request = Request { size: options.size, seed: options.seed, sample_count: options.samples }
+  if not request.is_well_formed() {
+    return cli.report(cli.invalid("agate", "--samples must be at least 1"))
+  }
+
+  var session = Session(request, random_seed(), options.color.is_wanted()) catch e {
     return io.report(2, "agate: {system.unquoted_line(e.message)}")
   }
 

@@ -24,7 +24,7 @@ test "a wrong option is refused" with scenarios {
 test "lines are answered until quit or the end of the input" with scenarios {
   with_tool(() => {
     expected = CommandResult {
-      stdout: "{Session(:small, 1).greeting()}\n\nNo marks are wrong.\n\n",
+      stdout: "{Session(Request { size: :small, seed: 1 }, 0).greeting()}\n\nNo marks are wrong.\n\n",
     }
 
     for input in ["check", "check\r\n", "check\nquit\nhelp\n"] {

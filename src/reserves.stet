@@ -5,11 +5,11 @@
 part of generate
 
 // For any number in the size's range, at least one of these two stones can have it.
-fn reserve_seeds(size: StoneSize, spare_seed: u64) -> List<u64> {
-  [one_of(sparse_seeds(size), spare_seed), one_of(roomy_seeds(size), spare_seed)]
+fn reserve_seeds(size: StoneSize, random_seed: u64) -> List<u64> {
+  [one_of(sparse_seeds(size), random_seed), one_of(roomy_seeds(size), random_seed)]
 }
 
-fn one_of(seeds: [u64], spare_seed: u64) -> u64 { seeds[Int(spare_seed % u64(seeds.size))] }
+fn one_of(seeds: [u64], random_seed: u64) -> u64 { seeds[Int(random_seed % u64(seeds.size))] }
 
 // These can have any number from the least to the middle of the range.
 fn sparse_seeds(size: StoneSize) -> List<u64> {

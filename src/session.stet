@@ -7,10 +7,11 @@ import ./chain { Link }
 import ./command { Command }
 import ./deduce
 import ./game { Game }
-import ./generate { StoneSize }
+import ./generate
 import ./grid { Cell }
 import ./hint { Extent }
 import ./puzzle { Mark, Puzzle }
+import ./request { Request }
 import ./slice
 
 const rules = """
@@ -28,31 +29,25 @@ const already_solved = "This stone is solved. Type new for another."
 
 pub type Session { game: Game, in_color: Bool }
 
-pub fn Session.new(
-  size: StoneSize,
-  seed: u64?,
-  sample_count: Int? = none,
-  spare_seed: u64 = 0,
-  in_color: Bool = false,
-) -> Session {
-  Session { game: Game(generate.cut(size, seed, sample_count, spare_seed)), in_color }
+// The random seed, here and below, is for a request that doesn't name a seed.
+pub fn Session.new(request: Request, random_seed: u64, in_color: Bool = false) -> Session {
+  Session { game: Game(generate.cut(request, random_seed)), in_color }
 }
 
 pub fn Session.greeting(self) -> Text {
   "{rules}\n\n{@opening()}\nType a line such as \"hollow d4 e4\" or \"rock a1-b1\", or else hint or help."
 }
 
-// Returns none if the solver has quit. The spare seed is for a new stone that isn't given one.
-pub fn Session.respond(edit self, line: Str, spare_seed: u64) -> Text? {
+// Returns none if the solver has quit.
+pub fn Session.respond(edit self, line: Str, random_seed: u64) -> Text? {
   // Neither why nor nudge changes the marks, or what undo does.
   claim every command.parse returned parsed {
     if parsed is :why(_, _) | :nudge { identical(self, old self) }
   }
 
   puzzle = @game.puzzle()
-  asked = command.parse(line, puzzle.grid, puzzle.open_cells(@game.marks)) catch e {
-    return e.message
-  }
+  open = puzzle.open_cells(@game.marks)
+  asked = command.parse(line, puzzle.grid, open, @game.specimen.size) catch e { return e.message }
 
   match asked {
     :mark(cells, mark) => @mark(cells, mark)
@@ -64,7 +59,7 @@ pub fn Session.respond(edit self, line: Str, spare_seed: u64) -> Text? {
     :check => @check()
     :reveal => @picture()
     :show => @view()
-    :new(size, seed, count) => @restart(size else @game.specimen.size, seed, count, spare_seed)
+    :new(request) => @restart(request, random_seed)
     :rules => rules
     :help => command.help
     :quit => none
@@ -127,18 +122,12 @@ fn Session.check(self) -> Text {
   }
 }
 
-fn Session.restart(
-  edit self,
-  size: StoneSize,
-  seed: u64?,
-  sample_count: Int?,
-  spare_seed: u64,
-) -> Text {
+fn Session.restart(edit self, request: Request, random_seed: u64) -> Text {
   // A refusal leaves the game and its undo as they were.
   claim generate.cut returned _ or identical(self, old self)
   claim every generate.cut returned made { identical(@game.specimen, made) }
 
-  specimen = generate.cut(size, seed, sample_count, spare_seed) catch e { return e.message }
+  specimen = generate.cut(request, random_seed) catch e { return e.message }
   @game = Game(specimen)
   @opening()
 }

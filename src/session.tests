@@ -2,7 +2,12 @@ import random
 import ./drawings { puzzle_of }
 import ./puzzle { Marks }
 import ./reasons { Wording, expect_true_hint, expect_true_spots }
+import ./request { StoneSize }
 import ./screens { blanks, cell_of, number_of, read_screen }
+
+fn session_of(size: StoneSize, seed: u64, sample_count: Int? = none) -> Session {
+  Session(Request { size, seed, sample_count }, 0)
+}
 
 fn Session.say(edit self, line: Str) -> Text { @respond(line, 99) else panic("the session ended") }
 
@@ -11,7 +16,7 @@ fn Session.mark_the_hollow(edit self) {
 }
 
 test "a full grid is solved only once its mistake is mended" {
-  var session = Session(:small, 1)
+  var session = session_of(:small, 1)
   session.mark_the_hollow()
   expect session.say("check") == "No marks are wrong."
   _ = session.say("hollow a1")
@@ -23,7 +28,7 @@ test "a full grid is solved only once its mistake is mended" {
 }
 
 test "a line that changes nothing says why" {
-  var session = Session(:small, 1)
+  var session = session_of(:small, 1)
   expect session.say("rock a1 z9").starts_with("I can't find z9 on this grid.")
   expect session.say("rock c3") == "Nothing changed. A sample is always hollow."
   expect session.say("clear a1") == "Nothing changed."
@@ -31,7 +36,7 @@ test "a line that changes nothing says why" {
 }
 
 test "a sample is only mentioned when it's why nothing changed" {
-  var session = Session(:small, 1)
+  var session = session_of(:small, 1)
   expect session.say(each("hollow c3", "clear rest")) == "Nothing changed."
   expect session.say("clear c3") == "Nothing changed. A sample is always hollow."
   screen = read_screen(session.say("rock c3 a1"))
@@ -40,7 +45,7 @@ test "a sample is only mentioned when it's why nothing changed" {
 }
 
 test "a line that can't be read gets advice, and leaves nothing to undo" {
-  var session = Session(:small, 1)
+  var session = session_of(:small, 1)
   advice = "Name them like c4, a1-c2, d5+2 or rest."
   expect session.say("hollow") == "Which cells? {advice}"
   expect session.say("rock a1 - b2") == "I can't find - on this grid. {advice}"
@@ -49,7 +54,7 @@ test "a line that can't be read gets advice, and leaves nothing to undo" {
 }
 
 test "a solved stone still shows its spots, and can be changed and solved again" {
-  var session = Session(:small, 1)
+  var session = session_of(:small, 1)
   for line in ["hollow d3+2 e3+2 c5+2 d5+2 e5+2 f5+2", "rock rest"] { _ = session.say(line) }
   ending = "\n{session.say("reveal")}\n\nSolved! Type new for another stone, or quit."
   spots = read_screen(session.say("spots"))
@@ -64,15 +69,15 @@ test "a solved stone still shows its spots, and can be changed and solved again"
 }
 
 test "a new stone keeps the size, and forgets the marks" {
-  var session = Session(:medium, 1)
+  var session = session_of(:medium, 1)
   _ = session.say("rock a1")
-  expect session.say("new") == Session(:medium, 99).opening()
+  expect session.say("new") == session_of(:medium, 99).opening()
   expect session.say("undo") == "There's nothing to undo."
   expect session.say("new small 5").starts_with("A small stone, from seed 5.")
 }
 
 test "new takes a size and then a seed, in any case and with leading zeros" {
-  var session = Session(:small, 1)
+  var session = session_of(:small, 1)
   for line in ["new 7 medium", "new -1", "new 18446744073709551616"] {
     expect session.say(line)
       == "Give new a size (small, medium or large), a seed, or both, as in: new medium 7"
@@ -83,7 +88,7 @@ test "new takes a size and then a seed, in any case and with leading zeros" {
 }
 
 test "when new has two mistakes, the number of samples is the one that's named" {
-  var session = Session(:small, 1)
+  var session = session_of(:small, 1)
   for line in ["new huge samples x", "new 7 medium samples 0", "new 1 2 samples -1"] {
     expect session.say(line).starts_with("End the line with samples")
   }
@@ -93,16 +98,16 @@ test "when new has two mistakes, the number of samples is the one that's named" 
 }
 
 test "new can choose the number of samples, for that stone only" {
-  var session = Session(:medium, 5)
+  var session = session_of(:medium, 5)
   _ = session.say("rock a1")
-  expect session.say("new small 1 samples 10") == Session(:small, 1, 10).opening()
+  expect session.say("new small 1 samples 10") == session_of(:small, 1, 10).opening()
   expect session.say("undo") == "There's nothing to undo."
 
   usual = read_screen(session.say("new 1"))
   expect usual.above == "A small stone, from seed 1." and usual.left == 57
   chosen = read_screen(session.say("new samples 15"))
   expect chosen.above == "A small stone, from seed 99, with 15 samples." and chosen.left == 49
-  expect chosen == read_screen(Session(:small, 99, 15).opening())
+  expect chosen == read_screen(session_of(:small, 99, 15).opening())
 }
 
 test "a number of samples that's refused leaves the game and its undo" {
@@ -130,7 +135,7 @@ test "a number of samples that's refused leaves the game and its undo" {
     ("new samples x", advice),
     ("new samples 10 samples 12", advice),
   )
-  var session = Session(:small, 1)
+  var session = session_of(:small, 1)
   _ = session.say("hollow d1")
   expect session.say(line) == reply
   expect read_screen(session.say("show")).left == 56
@@ -138,7 +143,7 @@ test "a number of samples that's refused leaves the game and its undo" {
 }
 
 test "a named seed's refusal says only what playing that stone bears out" (seed: u64) {
-  var session = Session(:small, seed), given = List<Int>(), refusals = Map<Int, Text>()
+  var session = session_of(:small, seed), given = List<Int>(), refusals = Map<Int, Text>()
   hollow_size = session.game.specimen.stone.bands.size
   for count in 1..=hollow_size + 1 {
     reply = session.say("new {seed} samples {count}")
@@ -162,7 +167,7 @@ test "a named seed's refusal says only what playing that stone bears out" (seed:
 }
 
 test "new gives a large stone with its fewest samples" {
-  var session = Session(:small, 1)
+  var session = session_of(:small, 1)
   screen = read_screen(session.say("new large samples 4"))
   expect screen.above.starts_with("A large stone, from seed ") and screen.left == 268
 }
@@ -178,7 +183,7 @@ test "with a sample in every hollow cell, only the rock is left" {
     . . 1 1 1 1 . .
     . . . . . . . .
     """
-  var session = Session(:small, 1, 36)
+  var session = session_of(:small, 1, 36)
   screen = read_screen(session.greeting())
   expect screen.puzzle == puzzle_of(3, 8, bands) and screen.left == 28
   expect session.say("rock d3") == "Nothing changed. A sample is always hollow."
@@ -189,7 +194,7 @@ test "with a sample in every hollow cell, only the rock is left" {
 
 test "hints solve a stone that has fewer samples than usual" {
   (size, seed, count) = each((StoneSize.small, u64(1), 6), (:medium, 4, 7), (:large, 8, 7))
-  var usual = Session(size, seed), session = Session(size, seed, count)
+  var usual = session_of(size, seed), session = session_of(size, seed, count)
   expect read_screen(usual.greeting()).puzzle.samples.size > count
   expect read_screen(session.greeting()).puzzle.samples.size == count
   _ = session.doubt_every_hint()
@@ -197,7 +202,7 @@ test "hints solve a stone that has fewer samples than usual" {
 }
 
 test "hint all solves a large stone that has 40 samples" {
-  var usual = Session(:large, 7), session = Session(:large, 7, 40)
+  var usual = session_of(:large, 7), session = session_of(:large, 7, 40)
   screen = read_screen(session.greeting())
   expect screen.puzzle.samples.size == 40 and screen.puzzle.area == 22 and screen.left == 232
   expect screen.puzzle.samples.count(sample => usual.game.puzzle().samples.has(sample)) == 8
@@ -208,7 +213,7 @@ test "hint all solves a large stone that has 40 samples" {
 }
 
 test "the rules can be read again, and each command in the help is understood" {
-  var session = Session(:small, 1)
+  var session = session_of(:small, 1)
   expect session.greeting().starts_with(session.say("rules") + "\n\nA small stone")
   (commands, _) = session.say(each("help", "?")).cut_text("\n\n")
   expect commands.lines().size == 18
@@ -220,7 +225,7 @@ test "the rules can be read again, and each command in the help is understood" {
 }
 
 test "the help warns that new drops the marks, even on the same stone" {
-  var session = Session(:small, 1)
+  var session = session_of(:small, 1)
   _ = session.say("hollow d1")
   expect read_screen(session.say("new 1 samples 10")).left == 54
   expect session.say("undo") == "There's nothing to undo."
@@ -230,7 +235,7 @@ test "the help warns that new drops the marks, even on the same stone" {
 }
 
 test "the help warns of each command that loses marks for good" {
-  var session = Session(:small, 1)
+  var session = session_of(:small, 1)
   (commands, some(notes)) = session.say("help").cut_text("\n\n") else panic("the help has no notes")
   usages = commands.lines().map(line => line.cut_text("  ").0.replace("[", "").replace("]", ""))
   var line = copy usages[each(0..usages.size)]
@@ -250,7 +255,7 @@ test "the help warns of each command that loses marks for good" {
 }
 
 test "no line breaks the session" (lines: List<Text>) {
-  var session = Session(:small, 1)
+  var session = session_of(:small, 1)
   for line in lines {
     _ = session.respond(line, 0)
     expect not session.say("rock {line}").is_empty()
@@ -260,7 +265,7 @@ test "no line breaks the session" (lines: List<Text>) {
 }
 
 test "each hint marks one cell, until the stone is solved" {
-  var session = Session(:small, 1)
+  var session = session_of(:small, 1)
   for left in reverse 0..57 {
     reply = session.say("hint")
     expect reply.contains(". {left} left to mark.") and reply.count(">") == 1
@@ -271,14 +276,14 @@ test "each hint marks one cell, until the stone is solved" {
 }
 
 test "a hint clears wrong marks first, and undo brings them back" {
-  var session = Session(:small, 1), untouched = Session(:small, 1)
+  var session = session_of(:small, 1), untouched = session_of(:small, 1)
   before = session.say("hollow a1 h8")
   expect session.say("hint") == "First I've cleared 2 wrong marks: A1, H8.\n{untouched.say("hint")}"
   expect session.say("undo") == before
 }
 
 test "a hint on a full grid names every wrong mark, and one undo brings them all back" {
-  var session = Session(:small, 1)
+  var session = session_of(:small, 1)
   full = session.say("rock rest")
   expect session.say(each("check", "nudge")) == "29 marks are wrong."
   reply = session.say("hint")
@@ -295,7 +300,7 @@ test "a hint on a full grid names every wrong mark, and one undo brings them all
 }
 
 test "hint all clears wrong marks, marks its whole deduction, and is one change" {
-  var session = Session(:small, 1), by_hand = Session(:small, 1)
+  var session = session_of(:small, 1), by_hand = session_of(:small, 1)
   before = session.say("rock d1")
   screen = read_screen(session.say("hint all"))
   expect screen.above.starts_with("First I've cleared 1 wrong mark: D1. C2 is hollow. ")
@@ -304,14 +309,14 @@ test "hint all clears wrong marks, marks its whole deduction, and is one change"
 }
 
 test "the twelfth hint all solves the first stone" {
-  var session = Session(:small, 1)
+  var session = session_of(:small, 1)
   for _ in 0..11 { expect not session.say("hint all").contains("Solved!") }
   expect session.say("hint all").ends_with("{session.say("reveal")}\n\n{solved}")
   expect session.say("hint all") == session.say("hint")
 }
 
 test "a nudge names the next deduction, or counts the wrong marks" {
-  var session = Session(:small, 1)
+  var session = session_of(:small, 1)
   expect session.say("nudge") == "Think about the cells near the 2 at C3."
   _ = session.say("hollow c3+1 c4+1 c6+1")
   expect session.say("nudge") == "Think about the way inward from the 2 at C3."
@@ -321,7 +326,7 @@ test "a nudge names the next deduction, or counts the wrong marks" {
 }
 
 test "why explains a cell on a grid of its own" {
-  var session = Session(:small, 1)
+  var session = session_of(:small, 1)
   reply = session.say("why d1")
   expect reply.lines()[..3] == [
     "D1 is hollow, by 1 deduction.",
@@ -338,7 +343,7 @@ test "why explains a cell on a grid of its own" {
 }
 
 test "why uses two deductions, or one once the marks allow it" {
-  var session = Session(:small, 1)
+  var session = session_of(:small, 1)
   reply = session.say("why h4")
   expect reply.starts_with("""
     H4 is rock, by 2 deductions.
@@ -357,7 +362,7 @@ test "why uses two deductions, or one once the marks allow it" {
 }
 
 test "why settles rock that the hollow closes around" {
-  var session = Session(:large, 319)
+  var session = session_of(:large, 319)
   reply = session.say("why f11")
   expect reply.starts_with("F11 is rock, by 8 deductions.\n")
   expect reply.contains("\n8. Rock: F11 (the wall of H8)\nDeduction 8 of 8.")
@@ -365,7 +370,7 @@ test "why settles rock that the hollow closes around" {
 }
 
 test "why says that a mark is wrong, and leaves the wrong marks where they are" {
-  var session = Session(:small, 1)
+  var session = session_of(:small, 1)
   _ = session.say("rock e7 d1")
   screen = read_screen(session.say("why e7"))
   expect screen.above.starts_with(
@@ -379,7 +384,7 @@ test "why says that a mark is wrong, and leaves the wrong marks where they are" 
 }
 
 test "nothing follows a full grid that why prints" {
-  var session = Session(:small, 1)
+  var session = session_of(:small, 1)
   for line in ["hollow d3+2 e3+2 c5+2 d5+2 e5+2 f5+2 a1", "rock rest"] { _ = session.say(line) }
   reply = session.say("why a1")
   expect reply.starts_with(
@@ -405,19 +410,19 @@ test "why answers in one line when it has no chain to show" {
     ("why h4 3", "There's no deduction 3. H4 takes 2 deductions, counted from 1."),
     ("why c3 1", "C3 is a sample, so it has no deductions to number."),
   )
-  var session = Session(:small, 1)
+  var session = session_of(:small, 1)
   expect session.say(line) == reply
 }
 
 test "spots follow the solver's marks, even wrong ones" {
-  var session = Session(:small, 1)
+  var session = session_of(:small, 1)
   expect session.say("spots").contains(" 5  .  .  .* .* .* .* .  1")
   _ = session.say("rock rest")
   expect session.say("spots").count("*") == 1  // Only the explanation has a star.
 }
 
 test "the solver is shown the stone's own clues" {
-  session = Session(each(StoneSize.all), 1)
+  session = session_of(each(StoneSize.all), 1)
   shown = read_screen(session.greeting()).puzzle
   stone = session.game.specimen.stone
   expect shown == session.game.puzzle()
@@ -454,7 +459,7 @@ fn Session.doubt_every_hint(edit self) -> Set<Wording> {
 test "all that a hint says and stars is true of the printed grid, in every wording" {
   // These stones need every kind of deduction, which the last line checks.
   (size, seed) = each((StoneSize.small, u64(23)), (:medium, 6), (:large, 6))
-  fresh = Session(size, seed)
+  fresh = session_of(size, seed)
   var rng = random.new(1), wordings = Set<Wording>()
   for (hollow_chance, rock_chance) in [(0.0, 0.0), (0.9, 0.0), (0.5, 0.9)] {
     var session = copy fresh
@@ -467,7 +472,7 @@ test "all that a hint says and stars is true of the printed grid, in every wordi
 }
 
 test "hints are true on any small stone, after any right marks" (seed: u64) {
-  var session = Session(:small, seed), rng = random.new(seed)
+  var session = session_of(:small, seed), rng = random.new(seed)
   (hollow_chance, rock_chance) = (rng.float(), rng.float())
   session.mark_some(hollow_chance, rock_chance, edit rng)
   _ = session.doubt_every_hint()
@@ -527,7 +532,7 @@ fn Session.doubt_why(edit self, cell: Cell) {
 }
 
 test "all that why prints is true on each size of stone, whatever the marks" {
-  var session = Session(each(StoneSize.all), 6), rng = random.new(1)
+  var session = session_of(each(StoneSize.all), 6), rng = random.new(1)
   session.doubt_why(cell_of("A1"))
   session.mark_some(0.5, 0.1, edit rng)
   _ = session.say("hollow a1-d1")
@@ -536,7 +541,7 @@ test "all that why prints is true on each size of stone, whatever the marks" {
 
 test "hints and why are true of a stone with many samples, some in the innermost band" {
   (size, count) = each((StoneSize.small, 20), (:medium, 40), (:large, 70))
-  var session = Session(size, 6, count)
+  var session = session_of(size, 6, count)
   puzzle = session.game.puzzle()
   expect puzzle.samples.any(sample => sample.band == puzzle.innermost)
   expect_true_spots(read_screen(session.say("spots")))
@@ -723,7 +728,7 @@ fn expect_same_as_model(take session: Session, moves: [Move]) {
 }
 
 test "a session agrees with a plain model, line by line" (seed: u64, moves: List<Move>) {
-  expect_same_as_model(Session(:small, seed), moves)
+  expect_same_as_model(session_of(:small, seed), moves)
 }
 
 // Some small stone can have each of these.
@@ -734,7 +739,7 @@ test "a session with any number of samples agrees with the model" (
   count: SmallCount,
   moves: List<Move>,
 ) {
-  session = Session(:small, none, count, spare_seed: seed)
+  session = Session(Request { size: :small, sample_count: count }, seed)
   expect read_screen(session.greeting()).puzzle.samples.size == count
   expect_same_as_model(session, moves)
 }

@@ -1,4 +1,5 @@
-import ./generate { Specimen, StoneSize }
+import ./generate { Specimen }
+import ./request { StoneSize }
 import ./screens { number_of }
 
 test "the middle of each cell shows its true band" {

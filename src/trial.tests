@@ -1,6 +1,7 @@
 import random
 import ./deduce
-import ./generate { Specimen, StoneSize }
+import ./generate { Specimen }
+import ./request { StoneSize }
 
 // Drills the cells in a random order, and compares each trial with the real deductions.
 fn expect_same_as_deduce(size: StoneSize, seed: u64, rounds: Int) {
