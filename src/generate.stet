@@ -1,12 +1,12 @@
-// Grows a stone from a seed, and leaves only the samples that its puzzle needs.
-part reserves
-
+// Turns a request into a puzzle and its answer, or else refuses it.
 import random
 import ./deduce
+import ./drilling { drill, fully_drilled, has_exactly, topped_up }
 import ./fewest
-import ./grid { Cell, Grid }
+import ./growth { grow, is_of_size }
 import ./puzzle { Puzzle, Sample, is_answer }
 import ./request { Request, StoneSize }
+import ./seed_search { suitable_seed }
 import ./stone { Stone }
 
 type SampleCount = Int where it >= 1
@@ -28,15 +28,6 @@ pub type Specimen {
   claim deduce.has_at_most_one_answer(@puzzle)
   claim deduce.never_stalls(@puzzle)
   claim if @sample_count is some(count) { has_exactly(@puzzle.samples, count) }
-
-// No two of the samples share a cell, so the grid shows them all.
-pub spec fn has_exactly(samples: [Sample], count: Int) -> Bool {
-  samples.size == count and samples.all_distinct(sample => sample.cell)
-}
-
-pub spec fn is_of_size(stone: Stone, size: StoneSize) -> Bool {
-  stone.grid == Grid { width: size.width, height: size.height } and stone.innermost == size.bands
-}
 
 // The numbers of samples that can be had without naming a seed.
 spec fn is_offered(size: StoneSize, count: Int) -> Bool {
@@ -92,19 +83,6 @@ pub fn cut(request: Request, random_seed: u64) -> Specimen {
   chosen.with_samples(count) catch _ { panic("the stone was chosen to suit this number") }
 }
 
-// Returns the first seed from the random one on whose stone can have this many samples, or else a
-// reserve.
-fn suitable_seed(size: StoneSize, count: SampleCount, random_seed: u64) -> u64 {
-  nearby = List.filled_by(size.tries, later => random_seed +% u64(later))
-  for seed in nearby + reserve_seeds(size, random_seed) {
-    var rng = random.new(seed)
-    full = fully_drilled(grow(size, edit rng))
-    if count <= full.samples.size and fewest.samples(full).size <= count { return seed }
-  }
-
-  panic("the reserves cover the size's whole range")
-}
-
 fn Specimen.with_samples(self, count: Int) -> Specimen {
   claim if succeeds {
     identical(result.stone, @stone)
@@ -147,101 +125,4 @@ fn Specimen.with_samples(self, count: Int) -> Specimen {
   puzzle = Puzzle { ..full, samples: topped_up(needed, full.samples, count, @seed) }
   if not deduce.can_finish(puzzle) { panic("more samples never stall the deductions") }
   Specimen { ..self, sample_count: count, puzzle }
-}
-
-// Adds others to the needed samples, in an order that's the same for every count, and returns them
-// in reading order.
-fn topped_up(needed: [Sample], all: [Sample], count: Int, seed: u64) -> List<Sample> {
-  proved require all.all_distinct(sample => sample.cell) and needed.size <= count <= all.size
-  claim has_exactly(result, count)
-  claim every sample in result { all.has(sample) }
-  claim every sample in needed {
-    if all.has(sample) { result.has(sample) }
-  }
-
-  kept = all.filter(sample => needed.has(sample))
-  var others = all.filter(sample => not needed.has(sample)), rng = random.stream(seed, 1)
-  prove others.all_distinct(sample => sample.cell) and kept.all_distinct(sample => sample.cell)
-  rng.shuffle(edit others)
-
-  var samples = kept + others[..count - kept.size]
-  prove samples.all_distinct(sample => sample.cell)
-  samples.sort_by(sample => (sample.cell.row, sample.cell.column))
-  samples
-}
-
-// The hollow starts as the diamond around one innermost cell. It grows by the diamonds around cells
-// nearby, until it takes up about half of the grid or the attempts run out.
-fn grow(size: StoneSize, edit rng: random.Rng) -> Stone {
-  claim is_of_size(result, size)
-
-  cell_count = size.width * size.height
-  goal = cell_count * rng.between(45, 58) / 100
-  reach = size.bands - 1
-
-  middle = middle_of(size, rng.below(2), rng.below(2))
-  var centers: List<Cell> = [middle]
-  var stone = first_diamond(size, middle)
-  for _ in 0..4 * cell_count {
-    if stone.bands.size >= goal { break }
-    nearby = centers[rng.below(centers.size)].diamond(2)
-    center = nearby[rng.below(nearby.size)]
-    if centers.has(center) { continue }
-
-    hollow = Set.of(stone.bands.keys() + center.diamond(reach))
-    stone = Stone.fill(stone.grid, size.bands, hollow) else continue
-    centers.push(center)
-  }
-
-  stone
-}
-
-// A side of even length has two middle cells, and a lean of 1 picks the earlier one.
-type Lean = Int where 0 <= it <= 1
-
-fn middle_of(size: StoneSize, left: Lean, up: Lean) -> Cell {
-  Cell { column: (size.width - left) / 2, row: (size.height - up) / 2 }
-}
-
-fn first_diamond(size: StoneSize, middle: Cell) -> Stone {
-  claim is_of_size(result, size)
-
-  grid = Grid { width: size.width, height: size.height }
-  Stone.fill(grid, size.bands, Set.of(middle.diamond(size.bands - 1)))
-    else panic("every size has room for one diamond")
-}
-
-// Starts with a sample in every hollow cell, and removes each one that the deductions can spare.
-fn drill(stone: Stone, edit rng: random.Rng) -> Puzzle {
-  claim result.grid == stone.grid and result.innermost == stone.innermost
-  claim is_answer(result, stone.bands)
-  claim deduce.can_finish(result)
-  claim deduce.has_at_most_one_answer(result) and deduce.never_stalls(result)
-
-  var puzzle = fully_drilled(stone)
-  if not deduce.can_finish(puzzle) {
-    prove false  // This step proves that the panic can't be reached.
-    panic("with every sample, only rock is left to mark")
-  }
-
-  // Samples of the innermost band give the most away, so they're the first to go.
-  var order = copy puzzle.samples
-  rng.shuffle(edit order)
-  order.sort_by(sample => sample.band != stone.innermost)
-
-  for spare in order {
-    thinner = Puzzle { ..puzzle, samples: puzzle.samples.filter(sample => sample != spare) }
-    if deduce.can_finish(thinner) { puzzle = thinner }
-  }
-
-  puzzle
-}
-
-fn fully_drilled(stone: Stone) -> Puzzle {
-  claim is_answer(result, stone.bands) and deduce.is_fully_drilled(result, stone.bands)
-  claim has_exactly(result.samples, stone.grid.cells().count(cell => stone.bands.has(cell)))
-
-  samples =
-    stone.grid.cells().filter_map(cell => stone.bands.get(cell).map(band => Sample { cell, band }))
-  Puzzle { grid: stone.grid, innermost: stone.innermost, area: stone.innermost_area(), samples }
 }

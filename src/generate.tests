@@ -1,4 +1,5 @@
 import ./drawings { puzzle_of }
+import ./grid { Cell }
 
 test "a seed always gives the same puzzle, and seeds differ" {
   expect Specimen(:small, 7).puzzle == Specimen(:small, 7).puzzle
@@ -57,11 +58,6 @@ test "the large puzzle of seed 7 never changes" {
     . . . . . . . . . 1 . . . . . . .
     """
   expect Specimen(:large, 7).puzzle == puzzle_of(5, 22, picture)
-}
-
-test "every size has room for its first diamond, wherever a seed puts it" {
-  size = each(StoneSize.all)
-  expect first_diamond(size, middle_of(size, each(0, 1), each(0, 1))).innermost_area() == 1
 }
 
 test "a puzzle has a sizable hollow and few samples, and needs every one" {
@@ -160,25 +156,6 @@ test "with no seed, only the size and the number decide whether there's a puzzle
       expect cut(request, random_seed).puzzle.samples.size == count
     }
   }
-}
-
-test "each reserve stone can have every number in its half of the range" {
-  size = each(StoneSize.all)
-  middle = size.most / 2
-  (seeds, least, most) =
-    each((sparse_seeds(size), size.least, middle), (roomy_seeds(size), middle, size.most))
-  var rng = random.new(seeds[each(0..seeds.size)])
-  full = fully_drilled(grow(size, edit rng))
-  needed = fewest.samples(full)
-  expect needed.size <= least and most <= full.samples.size
-  expect deduce.can_finish(Puzzle { ..full, samples: needed })
-}
-
-test "the random seed picks among all of the reserves" {
-  size = each(StoneSize.all)
-  picked = List.filled_by(100, random_seed => reserve_seeds(size, u64(random_seed)))
-  expect Set.of(picked.map(seeds => seeds[0])).size == sparse_seeds(size).size
-  expect Set.of(picked.map(seeds => seeds[1])).size == roomy_seeds(size).size
 }
 
 // A model of the small size, which shares nothing with the program. A set of cells is 64 bits, with

@@ -2,7 +2,7 @@
 // too rare to search for while the solver waits: about one large stone in 75 can have 4 samples.
 //
 // Each list has the lowest seeds that suit, leaving out any that repeats an earlier one's stone.
-part of generate
+part of seed_search
 
 // For any number in the size's range, at least one of these two stones can have it.
 fn reserve_seeds(size: StoneSize, random_seed: u64) -> List<u64> {
