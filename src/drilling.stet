@@ -1,8 +1,12 @@
 // Chooses which of a stone's hollow cells get samples.
 import random
 import ./deduce
+import ./fewest
 import ./puzzle { Puzzle, Sample, is_answer }
 import ./stone { Stone }
+
+// The limit of a stone that a number of samples lies beyond.
+pub type Limit = at_least(Int) | at_most(Int)
 
 // No two of the samples share a cell, so the grid shows them all.
 pub spec fn has_exactly(samples: [Sample], count: Int) -> Bool {
@@ -42,6 +46,19 @@ pub fn drill(stone: Stone, edit rng: random.Rng) -> Puzzle {
   }
 
   puzzle
+}
+
+// Returns the fewest samples of a fully drilled puzzle, or fails if it can't have this many.
+pub fn fewest_for(full: Puzzle, count: Int) -> List<Sample> {
+  if count > full.samples.size { fail Limit.at_most(full.samples.size) }
+  needed = fewest.samples(full)
+  if count < needed.size { fail Limit.at_least(needed.size) }
+  needed
+}
+
+pub fn can_have(stone: Stone, count: Int) -> Bool {
+  _ = fewest_for(fully_drilled(stone), count) catch _ { return false }
+  true
 }
 
 // Adds others to the needed samples, in an order that's the same for every count, and returns them

@@ -1,9 +1,7 @@
 // Turns a request into a puzzle and its answer, or else refuses it.
-import random
 import ./deduce
-import ./drilling { drill, fully_drilled, has_exactly, topped_up }
-import ./fewest
-import ./growth { grow, is_of_size }
+import ./drilling { Limit, can_have, drill, fewest_for, fully_drilled, has_exactly, topped_up }
+import ./growth { is_of_size, stone_from }
 import ./puzzle { Puzzle, Sample, is_answer }
 import ./request { Request, StoneSize }
 import ./seed_search { suitable_seed }
@@ -41,9 +39,9 @@ spec fn is_offered(size: StoneSize, count: Int) -> Bool {
 pub fn Specimen.new(size: StoneSize, seed: u64) -> Specimen {
   claim result.size == size and result.seed == seed
   claim result.sample_count is none and deduce.can_finish(result.puzzle)
+  claim identical(result.stone, stone_from(size, seed).0)
 
-  var rng = random.new(seed)
-  stone = grow(size, edit rng)
+  var (stone, rng) = stone_from(size, seed)
   Specimen { size, seed, puzzle: drill(stone, edit rng), stone }
 }
 
@@ -79,8 +77,7 @@ pub fn cut(request: Request, random_seed: u64) -> Specimen {
     }
   }
 
-  chosen = Specimen(size, suitable_seed(size, count, random_seed))
-  chosen.with_samples(count) catch _ { panic("the stone was chosen to suit this number") }
+  Specimen(size, suitable_seed(size, count, random_seed)).with_samples(count)
 }
 
 fn Specimen.with_samples(self, count: Int) -> Specimen {
@@ -102,27 +99,27 @@ fn Specimen.with_samples(self, count: Int) -> Specimen {
     every sample in @puzzle.samples { result.puzzle.samples.has(sample) }
   }
 
-  name = "The {@size.name} stone from seed {@seed}"
-  full = fully_drilled(@stone)
-  most = full.samples.size
-  if count > most {
-    fail Refusal { message: "{name} has only {most} hollow cells to take samples from." }
-  }
+  // So a stone that `suitable_seed` chose is never refused.
+  claim if can_have(@stone, count) { succeeds }
 
   // None of the usual samples is spare, but another choice may do with fewer.
-  needed: List<Sample> = if count >= @puzzle.samples.size {
+  full = fully_drilled(@stone)
+  needed: List<Sample> = if @puzzle.samples.size <= count <= full.samples.size {
     @puzzle.samples
   } else {
-    fewest.samples(full)
-  }
-
-  if count < needed.size {
-    fail Refusal {
-      message: "{name} needs at least {needed.size} samples for the hints to solve it.",
-    }
+    fewest_for(full, count) catch limit { fail @refusal(limit) }
   }
 
   puzzle = Puzzle { ..full, samples: topped_up(needed, full.samples, count, @seed) }
   if not deduce.can_finish(puzzle) { panic("more samples never stall the deductions") }
   Specimen { ..self, sample_count: count, puzzle }
+}
+
+fn Specimen.refusal(self, limit: Limit) -> Refusal {
+  why = match limit {
+    :at_least(least) => "needs at least {least} samples for the hints to solve it"
+    :at_most(most) => "has only {most} hollow cells to take samples from"
+  }
+
+  Refusal { message: "The {@size.name} stone from seed {@seed} {why}." }
 }

@@ -1,4 +1,5 @@
 import ./drawings { puzzle_of }
+import ./fewest
 import ./grid { Cell }
 
 test "a seed always gives the same puzzle, and seeds differ" {

@@ -1,4 +1,4 @@
-// Grows a stone of some size.
+// Grows the stone that a size and a seed stand for.
 import random
 import ./grid { Cell, Grid }
 import ./request { StoneSize }
@@ -8,9 +8,18 @@ pub spec fn is_of_size(stone: Stone, size: StoneSize) -> Bool {
   stone.grid == Grid { width: size.width, height: size.height } and stone.innermost == size.bands
 }
 
+// Also returns the seed's random numbers as growth left them, since drilling goes on from there.
+pub fn stone_from(size: StoneSize, seed: u64) -> (Stone, random.Rng) {
+  claim is_of_size(result.0, size)
+
+  var rng = random.new(seed)
+  stone = grow(size, edit rng)
+  (stone, rng)
+}
+
 // The hollow starts as the diamond around one innermost cell. It grows by the diamonds around cells
 // nearby, until it takes up about half of the grid or the attempts run out.
-pub fn grow(size: StoneSize, edit rng: random.Rng) -> Stone {
+fn grow(size: StoneSize, edit rng: random.Rng) -> Stone {
   claim is_of_size(result, size)
 
   cell_count = size.width * size.height

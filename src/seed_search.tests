@@ -1,4 +1,6 @@
 import ./deduce
+import ./drilling { fully_drilled }
+import ./fewest
 import ./puzzle { Puzzle }
 
 test "each reserve stone can have every number in its half of the range" {
@@ -6,8 +8,7 @@ test "each reserve stone can have every number in its half of the range" {
   middle = size.most / 2
   (seeds, least, most) =
     each((sparse_seeds(size), size.least, middle), (roomy_seeds(size), middle, size.most))
-  var rng = random.new(seeds[each(0..seeds.size)])
-  full = fully_drilled(grow(size, edit rng))
+  full = fully_drilled(stone_from(size, seeds[each(0..seeds.size)]).0)
   needed = fewest.samples(full)
   expect needed.size <= least and most <= full.samples.size
   expect deduce.can_finish(Puzzle { ..full, samples: needed })
