@@ -27,7 +27,7 @@ const rules = """
 const solved = "Solved! Type new for another stone, or quit."
 const already_solved = "This stone is solved. Type new for another."
 
-pub type Session { game: Game, in_color: Bool }
+pub type Session { pub readonly game: Game, in_color: Bool }
 
 // The random seed, here and below, is for a request that doesn't name a seed.
 pub fn Session.new(request: Request, random_seed: u64, in_color: Bool = false) -> Session {
