@@ -4,7 +4,7 @@ import ./doubts { doubt_why }
 import ./grid { Cell }
 import ./playing { answer_of, say, session_of }
 import ./puzzle { Mark, Marks }
-import ./reasons { expect_true_hint }
+import ./reasons { Argument, expect_true_hint }
 import ./request { Request }
 import ./screens { blanks, read_screen }
 import ./session { Session }
@@ -89,13 +89,8 @@ fn Model.expect_marked(edit self, reply: Str, cells: [Cell], mark: Mark?) {
   }
 }
 
-// The model reads the plain hint, which `hint all` has to match in all but its marks.
-fn Model.expect_hint(edit self, reply: Str, reply_to_all: Str? = none) {
-  if @marks == @answer {
-    expect reply.starts_with("This stone is solved.") and (reply_to_all else reply) == reply
-    return
-  }
-
+// Checks the words of a plain hint, clears the wrong marks, and returns the hint's argument.
+fn Model.hear_hint(edit self, reply: Str) -> Argument {
   wrong = @wrong()
   (cleared, hint) = if wrong.is_empty() { ("", some(reply)) } else { reply.cut_text(".\n") }
   if not wrong.is_empty() {
@@ -106,20 +101,30 @@ fn Model.expect_hint(edit self, reply: Str, reply_to_all: Str? = none) {
     ) is not none
   }
 
-  screen = read_screen(hint else panic("no hint follows the wrong marks"))
-  argument = expect_true_hint(screen)
   @history.push(@marks)
   @marks.retain((cell, _) => not wrong.has(cell))
-  cell = screen.pointed[0]
-  expect not @marks.has(cell)
-  @marks[cell] = @answer[cell]
-  if reply_to_all is some(whole) {
-    (one, all) = (read_screen(reply), read_screen(whole))
-    expect all.above == one.above and all.pointed == one.pointed and all.starred == one.starred
-    for forced in argument.fits { @marks[forced] = @answer[forced] }
-  }
+  expect_true_hint(read_screen(hint else panic("no hint follows the wrong marks")))
+}
 
-  @expect_shown(reply_to_all else reply)
+fn Model.settle(edit self, cells: [Cell]) {
+  for cell in cells {
+    expect not @marks.has(cell)
+    @marks[cell] = @answer[cell]
+  }
+}
+
+fn Model.expect_hint(edit self, reply: Str) {
+  _ = @hear_hint(reply)
+  @settle(read_screen(reply).pointed)
+  @expect_shown(reply)
+}
+
+// `hint all` has to match the plain hint in all but its marks.
+fn Model.expect_hint_all(edit self, reply: Str, plain_reply: Str) {
+  (all, one) = (read_screen(reply), read_screen(plain_reply))
+  expect all.above == one.above and all.pointed == one.pointed and all.starred == one.starred
+  @settle(@hear_hint(plain_reply).fits)
+  @expect_shown(reply)
 }
 
 fn Model.play(edit self, edit session: Session, move: Move) {
@@ -149,10 +154,14 @@ fn Model.play(edit self, edit session: Session, move: Move) {
         expect reply == "There's nothing to undo."
       }
     }
+    :hint | :hint_all if @marks == @answer => {
+      reply = say(edit session, if move == :hint { "hint" } else { "hint all" })
+      expect reply == "This stone is solved. Type new for another."
+    }
     :hint => @expect_hint(say(edit session, "hint"))
     :hint_all => {
       var twin = copy session
-      @expect_hint(say(edit twin, "hint"), say(edit session, "hint all"))
+      @expect_hint_all(say(edit session, "hint all"), say(edit twin, "hint"))
     }
     :nudge => {
       reply = say(edit session, "nudge")
@@ -193,8 +202,8 @@ test "a session agrees with a plain model, line by line" (seed: u64, moves: List
   expect_same_as_model(session_of(:small, seed), moves)
 }
 
-// Some small stone can have each of these.
-type SmallCount = Int where 3 <= it <= 39
+// The range of a small stone with no seed.
+type SmallCount = Int where 2 <= it <= 40
 
 test "a session with any number of samples agrees with the model" (
   seed: u64,
