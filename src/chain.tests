@@ -1,5 +1,6 @@
 // Compares chains with the deductions that a doubting solver finds, in reasons.tests.
 import random
+import ./answers { some_right_marks }
 import ./generate { Specimen }
 import ./hint
 import ./reasons { Argument, possible_arguments }
@@ -63,16 +64,10 @@ fn expect_good_chains(size: StoneSize, seed: u64, count: Int) {
   specimen = Specimen(size, seed)
   var rng = random.new(seed)
   for _ in 0..count {
-    var marks = specimen.puzzle.first_marks(), open = specimen.puzzle.open_cells(marks)
+    var open = specimen.puzzle.open_cells(specimen.puzzle.first_marks())
     cell = open.remove(rng.below(open.size))
     (hollow_chance, rock_chance) = (rng.float(), rng.float().powi(4))
-    for other in open {
-      is_hollow = specimen.stone.bands.has(other)
-      if rng.chance(if is_hollow { hollow_chance } else { rock_chance }) {
-        marks[other] = if is_hollow { :hollow } else { :rock }
-      }
-    }
-
+    marks = some_right_marks(specimen, open, hollow_chance, rock_chance, edit rng)
     _ = expect_good_chain(specimen.puzzle, marks, cell)
   }
 }

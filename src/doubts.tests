@@ -1,8 +1,9 @@
 // Takes hints and asks why all through a game, and has the doubting solver of reasons.tests check
 // each reply.
 import random
+import ./answers { answer_of, some_right_marks }
 import ./grid { Cell }
-import ./playing { answer_of, say, session_of }
+import ./playing { say, session_of }
 import ./reasons { Wording, expect_true_hint, expect_true_spots }
 import ./request { StoneSize }
 import ./screens { cell_of, number_of, read_screen }
@@ -68,14 +69,10 @@ pub fn doubt_why(edit session: Session, cell: Cell) {
   expect session.game == before
 }
 
-// Marks each open cell rightly, by the chance that's given for its kind.
 fn Session.mark_some(edit self, hollow_chance: F64, rock_chance: F64, edit rng: random.Rng) {
-  for cell in @game.puzzle().open_cells(@game.marks) {
-    is_hollow = @game.specimen.stone.bands.has(cell)
-    if rng.chance(if is_hollow { hollow_chance } else { rock_chance }) {
-      _ = say(edit self, "{if is_hollow { "hollow" } else { "rock" }} {cell.name()}")
-    }
-  }
+  open = @game.puzzle().open_cells(@game.marks)
+  marks = some_right_marks(@game.specimen, open, hollow_chance, rock_chance, edit rng)
+  for cell, mark in marks { _ = say(edit self, "{mark.name} {cell.name()}") }
 }
 
 test "all that a hint says and stars is true of the printed grid, in every wording" {

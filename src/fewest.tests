@@ -1,14 +1,6 @@
+import ./answers { full_puzzle }
 import ./deduce
-import ./generate { Specimen }
 import ./request { StoneSize }
-
-fn full_puzzle(size: StoneSize, seed: u64) -> Puzzle {
-  specimen = Specimen(size, seed)
-  Puzzle {
-    ..specimen.puzzle,
-    samples: specimen.stone.bands.map((cell, band) => Sample { cell, band }),
-  }
-}
 
 // Tries every way to add this many of the others to the puzzle's samples.
 fn can_any_finish(puzzle: Puzzle, others: [Sample], count: Int) -> Bool {

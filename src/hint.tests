@@ -1,4 +1,5 @@
 import random
+import ./answers { some_right_marks }
 import ./drawings { marks_of, puzzle_of }
 import ./generate { Specimen }
 import ./request { StoneSize }
@@ -43,13 +44,7 @@ test "hints finish the grid, whichever right marks the solver made first" {
   specimen = Specimen(each(StoneSize.all), seed)
   var rng = random.new(seed)
   for share in [0.0, 0.2, 0.5, 0.9] {
-    var marks = specimen.puzzle.first_marks()
-    for cell in specimen.puzzle.grid.cells() {
-      if rng.chance(share) {
-        marks[cell] = if specimen.stone.bands.has(cell) { :hollow } else { :rock }
-      }
-    }
-
+    var marks = some_right_marks(specimen, specimen.puzzle.grid.cells(), share, share, edit rng)
     while find(specimen.puzzle, marks) is some(hint) {
       expect not marks.has(hint.cell)
       expect specimen.stone.bands.has(hint.cell) == (hint.mark == :hollow)

@@ -1,8 +1,9 @@
 // Compares generated games on a small stone with a plain model of the rules in README.md and
 // NOTES.md. The model only hears the printed replies.
+import ./answers { answer_of }
 import ./doubts { doubt_why }
 import ./grid { Cell }
-import ./playing { answer_of, say, session_of }
+import ./playing { say, session_of }
 import ./puzzle { Mark, Marks }
 import ./reasons { Argument, expect_true_hint }
 import ./request { Request }

@@ -1,5 +1,5 @@
+import ./answers { full_puzzle }
 import ./deduce
-import ./drilling { fully_drilled }
 import ./fewest
 import ./puzzle { Puzzle }
 
@@ -8,7 +8,7 @@ test "each reserve stone can have every number in its half of the range" {
   middle = size.most / 2
   (seeds, least, most) =
     each((sparse_seeds(size), size.least, middle), (roomy_seeds(size), middle, size.most))
-  full = fully_drilled(stone_from(size, seeds[each(0..seeds.size)]).0)
+  full = full_puzzle(size, seeds[each(0..seeds.size)])
   needed = fewest.samples(full)
   expect needed.size <= least and most <= full.samples.size
   expect deduce.can_finish(Puzzle { ..full, samples: needed })

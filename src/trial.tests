@@ -1,18 +1,18 @@
 import random
+import ./answers { full_puzzle }
 import ./deduce
-import ./generate { Specimen }
 import ./request { StoneSize }
 
 // Drills the cells in a random order, and compares each trial with the real deductions.
 fn expect_same_as_deduce(size: StoneSize, seed: u64, rounds: Int) {
-  specimen = Specimen(size, seed)
-  all = specimen.stone.bands.map((cell, band) => Sample { cell, band })
-  survey = Survey(Puzzle { ..specimen.puzzle, samples: all })
+  full = full_puzzle(size, seed)
+  all = full.samples
+  survey = Survey(full)
   var rng = random.new(seed)
   for _ in 0..rounds {
     var order = List.filled_by(all.size, at => at)
     rng.shuffle(edit order)
-    var trial = survey.start(), puzzle = Puzzle { ..specimen.puzzle, samples: [] }
+    var trial = survey.start(), puzzle = Puzzle { ..full, samples: [] }
     for cell in order {
       trial = survey.drill(trial, cell)
       puzzle.samples.push(all[cell])
