@@ -44,6 +44,8 @@ test "commands have short forms, in either case" with scenarios {
   })
 }
 
+// These solve the small stone from seed 1, which then prints as this slice.
+const solving_moves = "hollow d3+2 e3+2 c5+2 d5+2 e5+2 f5+2\nrock rest\n"
 const first_slice = """
                    ::::::
                  ::::::::::
@@ -67,11 +69,10 @@ const first_slice = """
 
 test "a finished puzzle prints as a slice, in color only where that's wanted" with scenarios {
   with_tool(() => {
-    moves = "hollow d3+2 e3+2 c5+2 d5+2 e5+2 f5+2\nrock rest\n"
-    plain = run_command("--seed 1", input: moves).stdout
+    plain = run_command("--seed 1", input: solving_moves).stdout
     expect plain.ends_with("{first_slice}\n\nSolved! Type new for another stone, or quit.\n\n")
     expect not plain.contains("\u{1b}")
-    expect run_command("--seed 1 --color on", input: moves).stdout.contains("\u{1b}[38;5;")
+    expect run_command("--seed 1 --color on", input: solving_moves).stdout.contains("\u{1b}[38;5;")
     expect run_command("--seed 1", input: "reveal").stdout.ends_with("{first_slice}\n\n")
   })
 }
@@ -112,7 +113,7 @@ fn shown_at_terminal(command_line: Str, input: Str) -> Text {
 }
 
 test "a dumb terminal gets the slice in shades, unless color is forced" with scenarios {
-  input = each("reveal\n", "hollow d3+2 e3+2 c5+2 d5+2 e5+2 f5+2\nrock rest\n")
+  input = each("reveal\n", solving_moves)
   with_tool(() => {
     plain = shown_at_terminal("TERM=dumb --seed 1 --color off", input)
     expect plain.contains("███░░░") and not plain.contains("\u{1b}")
@@ -168,13 +169,28 @@ test "nothing puts an escape code on a dumb terminal, unless color is asked for"
   })
 }
 
+// Returns the seed that a game's opening line names. The ending is what follows the seed.
+fn seed_in(output: Str, ending: Str) -> Text {
+  (_, some(rest)) =
+    read_screen(output).above.cut_text("A small stone, from seed ") else panic("no seed")
+  rest.trim_suffix(ending)
+}
+
 test "a random stone names the seed that gives it again" with scenarios {
   with_tool(() => {
     first = run_command("").stdout
-    named =
-      first.lines().first_where(line => line.starts_with("A small stone")) else panic("no seed")
-    seed = named.trim_prefix("A small stone, from seed ").trim_suffix(".")
-    expect run_command("--seed {seed}").stdout == first
+    expect run_command("--seed {seed_in(first, ".")}").stdout == first
+  })
+}
+
+test "a stone that's chosen for a number of samples names the seed that gives it again"
+    with scenarios {
+  with_tool(() => {
+    for count in [3, 15, 38] {
+      first = run_command("--samples {count}").stdout
+      seed = seed_in(first, ", with {count} samples.")
+      expect run_command("--seed {seed} --samples {count}").stdout == first
+    }
   })
 }
 
@@ -188,7 +204,6 @@ test "the usual number of samples gives the usual grid" with scenarios {
 
 test "more samples keep the usual ones, and give the same slice" with scenarios {
   with_tool(() => {
-    moves = "hollow d3+2 e3+2 c5+2 d5+2 e5+2 f5+2\nrock rest\n"
     all = read_screen(run_command("--seed 1 --samples 36").stdout).puzzle.samples
     var fewer = read_screen(run_command("--seed 1").stdout).puzzle.samples
     for (count, left) in [(10, 54), (11, 53)] {
@@ -198,7 +213,7 @@ test "more samples keep the usual ones, and give the same slice" with scenarios 
       expect screen.above.ends_with("A small stone, from seed 1, with {count} samples.")
       expect samples.size == count and screen.puzzle.area == 8 and screen.left == left
       expect fewer.all(sample => samples.has(sample)) and samples.all(sample => all.has(sample))
-      expect run_command(options, input: moves).stdout
+      expect run_command(options, input: solving_moves).stdout
         .ends_with("{first_slice}\n\nSolved! Type new for another stone, or quit.\n\n")
       fewer = samples
     }
@@ -265,17 +280,5 @@ test "each help tells how to choose the number of samples" with scenarios {
   with_tool(() => {
     expect run_command("--help").stdout.contains("--samples N")
     expect run_command("", input: "help").stdout.contains("new [SIZE] [SEED] samples N")
-  })
-}
-
-test "a stone that's chosen for a number of samples names the seed that gives it again"
-    with scenarios {
-  with_tool(() => {
-    for count in [3, 15, 38] {
-      first = run_command("--samples {count}").stdout
-      (_, opening) = read_screen(first).above.cut_text("A small stone, from seed ")
-      seed = (opening else panic("no seed")).trim_suffix(", with {count} samples.")
-      expect run_command("--seed {seed} --samples {count}").stdout == first
-    }
   })
 }

@@ -285,15 +285,37 @@ test "hint all solves a large stone that has 40 samples" {
 
 // The help, and lines that can't be read
 
+// Returns a line to type for each command that the help lists, without its optional words and with.
+fn commands_in(help: Str) -> List<Text> {
+  var commands = List<Text>()
+  for line in help.cut_text("\n\n").0.lines() {
+    var usage = copy line.cut_text("  ").0
+    for (blank, word) in [
+      ("CELLS", "a1-h8"),
+      ("CELL", "a1"),
+      ("SIZE", "small"),
+      ("SEED", "1"),
+      ("samples N", "samples 10"),
+      ("N", "1"),
+    ] {
+      usage = usage.replace(blank, word)
+    }
+
+    _ = commands.push_unique(usage.cut_text(" [").0)
+    _ = commands.push_unique(usage.replace("[", "").replace("]", ""))
+  }
+
+  commands
+}
+
 test "the rules can be read again, and each command in the help is understood" {
   var session = session_of(:small, 1)
   expect session.greeting().starts_with(session.say("rules") + "\n\nA small stone")
-  (commands, _) = session.say(each("help", "?")).cut_text("\n\n")
-  expect commands.lines().size == 18
-  for line in commands.lines() {
-    usage = line.cut_text("  ").0.cut_text(" [").0
-    reply = session.respond(usage.replace("CELLS", "a1").replace("CELL", "a1").replace("N", "1"), 1)
-    expect (reply is none) == (usage == "quit") and reply?.contains("isn't a command") != true
+  help = session.say(each("help", "?"))
+  expect help.cut_text("\n\n").0.lines().size == 18
+  for line in commands_in(help) {
+    reply = session.respond(line, 1)
+    expect (reply is none) == (line == "quit") and reply?.contains("isn't a command") != true
   }
 }
 
@@ -309,16 +331,14 @@ test "the help warns that new drops the marks, even on the same stone" {
 
 test "the help warns of each command that loses marks for good" {
   var session = session_of(:small, 1)
-  (commands, some(notes)) = session.say("help").cut_text("\n\n") else panic("the help has no notes")
-  usages = commands.lines().map(line => line.cut_text("  ").0.replace("[", "").replace("]", ""))
-  var line = copy usages[each(0..usages.size)]
-  for (blank, word) in [("CELLS", "a1-h8"), ("CELL", "a1"), ("SIZE", "small"), ("SEED", "1")] {
-    line = line.replace(blank, word)
-  }
+  help = session.say("help")
+  notes = help.cut_text("\n\n").1 else panic("the help has no notes")
+  commands = commands_in(help)
+  line = commands[each(0..commands.size)]
 
   _ = session.say("hollow d1 a1")
   marks = session.game.marks
-  _ = session.respond(line.replace("samples N", "samples 10").replace("N", "1"), 1)
+  _ = session.respond(line, 1)
 
   // Undo is the one command that's meant to take marks back.
   if session.game.marks != marks and line != "undo" {
