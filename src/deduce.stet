@@ -1,5 +1,11 @@
 // The program's own deductions. Each is one that a person can make from the clues and the marks, so
 // the same ones serve to vet a puzzle and to give hints.
+//
+// Each reason has a `try_` function, which returns its deduction if it forces any open cell. A
+// reason that's about one sample also has a `first_` function, which tries each sample in turn.
+//
+// trial.stet is a quick copy of these deductions, so any change to what they force has to be made
+// there too. trial.tests compares the two.
 part progress, soundness
 
 import ./grid { Cell, distance }
@@ -18,6 +24,10 @@ pub type Reason =
 pub data Deduction { cells: List<Cell>, mark: Mark, reason: Reason }
 
 // Returns the easiest deduction that marks an open cell.
+//
+// This repeats the order of `reasons_to_try`, for speed. It stops at the first deduction, and only
+// finds the spots once it needs them. Making a large puzzle takes twice as long by way of that
+// list. deduce.tests checks that the two agree.
 pub fn next(puzzle: Puzzle, marks: Marks) -> Deduction? {
   claim every bands: Bands {
     if fits(puzzle, marks, bands) { holds_in(result, bands) }
@@ -30,14 +40,14 @@ pub fn next(puzzle: Puzzle, marks: Marks) -> Deduction? {
   }
 
   open = puzzle.open_cells(marks)
-  if near_sample(puzzle, open) is some(deduction) { return deduction }
+  if first_near_sample(puzzle, open) is some(deduction) { return deduction }
 
   spots = find_spots(puzzle, marks)
   found = found_among(puzzle, marks, spots)
-  area_complete(puzzle, open, found)
-    else last_wall(puzzle, marks, found)
-    else on_way_inward(puzzle, open, spots)
-    else area_needs_room(puzzle, open, spots)
+  try_area_complete(puzzle, open, found)
+    else first_last_wall(puzzle, marks, found)
+    else first_on_way_inward(puzzle, open, spots)
+    else try_area_needs_room(puzzle, open, spots)
 }
 
 // Returns every deduction that marks an open cell, easiest first, so the first is the next.
@@ -66,7 +76,7 @@ pub fn all(puzzle: Puzzle, marks: Marks) -> List<Deduction> {
         or any deduction in deductions { deduction.reason == tried }
     }
 
-    if attempt(puzzle, marks, open, spots, found, reason) is some(deduction) {
+    if try_reason(puzzle, marks, open, spots, found, reason) is some(deduction) {
       deductions.push(deduction)
     }
   }
@@ -74,6 +84,7 @@ pub fn all(puzzle: Puzzle, marks: Marks) -> List<Deduction> {
   deductions
 }
 
+// Lists the reasons in the order that hints prefer, which `next` has to follow too.
 fn reasons_to_try(puzzle: Puzzle, found: [Cell]) -> List<Reason> {
   claim every marks: Marks, reason: Reason {
     if are_the_found(puzzle, marks, found) {
@@ -88,7 +99,7 @@ fn reasons_to_try(puzzle: Puzzle, found: [Cell]) -> List<Reason> {
     + [Reason.area_needs_room]
 }
 
-fn attempt(
+fn try_reason(
   puzzle: Puzzle,
   marks: Marks,
   open: [Cell],
@@ -108,11 +119,11 @@ fn attempt(
   }
 
   match reason {
-    :near_sample(sample) => near_to(open, sample)
-    :area_complete => area_complete(puzzle, open, found)
-    :last_wall(sample) => wall_of(puzzle, marks, sample)
-    :on_way_inward(sample) => inward_from(puzzle, open, spots, sample)
-    :area_needs_room => area_needs_room(puzzle, open, spots)
+    :near_sample(sample) => try_near_sample(open, sample)
+    :area_complete => try_area_complete(puzzle, open, found)
+    :last_wall(sample) => try_last_wall(puzzle, marks, sample)
+    :on_way_inward(sample) => try_on_way_inward(puzzle, open, spots, sample)
+    :area_needs_room => try_area_needs_room(puzzle, open, spots)
   }
 }
 
@@ -209,7 +220,7 @@ pub fn spots_left_by_rock(puzzle: Puzzle, spots: [Cell], cell: Cell) -> Int {
   spots.count(spot => spot.steps_to(cell) > puzzle.reach())
 }
 
-fn near_sample(puzzle: Puzzle, open: [Cell]) -> Deduction? {
+fn first_near_sample(puzzle: Puzzle, open: [Cell]) -> Deduction? {
   claim every bands: Bands {
     if is_answer(puzzle, bands) { holds_in(result, bands) }
   }
@@ -221,13 +232,13 @@ fn near_sample(puzzle: Puzzle, open: [Cell]) -> Deduction? {
   }
 
   for sample in puzzle.samples {
-    if near_to(open, sample) is some(deduction) { return deduction }
+    if try_near_sample(open, sample) is some(deduction) { return deduction }
   }
 
   none
 }
 
-fn near_to(open: [Cell], sample: Sample) -> Deduction? {
+fn try_near_sample(open: [Cell], sample: Sample) -> Deduction? {
   claim every puzzle: Puzzle, bands: Bands {
     if is_answer(puzzle, bands) and puzzle.samples.has(sample) { holds_in(result, bands) }
   }
@@ -243,12 +254,12 @@ fn near_to(open: [Cell], sample: Sample) -> Deduction? {
   Deduction { cells, mark: :hollow, reason: :near_sample(sample) }
 }
 
-fn area_complete(puzzle: Puzzle, open: [Cell], found: [Cell]) -> Deduction? {
+fn try_area_complete(puzzle: Puzzle, open: [Cell], found: [Cell]) -> Deduction? {
   if open.is_empty() or found.size != puzzle.area { return none }
   Deduction { cells: open, mark: :rock, reason: :area_complete }
 }
 
-fn last_wall(puzzle: Puzzle, marks: Marks, found: [Cell]) -> Deduction? {
+fn first_last_wall(puzzle: Puzzle, marks: Marks, found: [Cell]) -> Deduction? {
   claim every bands: Bands {
     if fits(puzzle, marks, bands) and found_rightly(puzzle, marks, found, bands) {
       holds_in(result, bands)
@@ -260,7 +271,7 @@ fn last_wall(puzzle: Puzzle, marks: Marks, found: [Cell]) -> Deduction? {
   }
 
   for sample in known_bands(puzzle, found) {
-    if wall_of(puzzle, marks, sample) is some(deduction) { return deduction }
+    if try_last_wall(puzzle, marks, sample) is some(deduction) { return deduction }
   }
 
   none
@@ -281,7 +292,7 @@ fn known_bands(puzzle: Puzzle, found: [Cell]) -> List<Sample> {
   puzzle.samples + found.map(cell => Sample { cell, band: puzzle.innermost })
 }
 
-fn wall_of(puzzle: Puzzle, marks: Marks, sample: Sample) -> Deduction? {
+fn try_last_wall(puzzle: Puzzle, marks: Marks, sample: Sample) -> Deduction? {
   claim every bands: Bands {
     if fits(puzzle, marks, bands) and bands.get(sample.cell) == sample.band {
       holds_in(result, bands)
@@ -292,11 +303,12 @@ fn wall_of(puzzle: Puzzle, marks: Marks, sample: Sample) -> Deduction? {
     is_outcome_of(puzzle, marks, :last_wall(sample), result)
   }
 
-  cell = try last_wall_of(puzzle, marks, sample)
+  cell = try find_last_wall(puzzle, marks, sample)
   Deduction { cells: [cell], mark: :rock, reason: :last_wall(sample) }
 }
 
-fn last_wall_of(puzzle: Puzzle, marks: Marks, sample: Sample) -> Cell? {
+// Returns the open cell that's the only place left for the sample's nearest rock.
+fn find_last_wall(puzzle: Puzzle, marks: Marks, sample: Sample) -> Cell? {
   claim every bands: Bands {
     if fits(puzzle, marks, bands)
         and bands.get(sample.cell) == sample.band
@@ -326,7 +338,7 @@ fn last_wall_of(puzzle: Puzzle, marks: Marks, sample: Sample) -> Cell? {
   if puzzle.grid.has(wall) and not marks.has(wall) { wall } else { none }
 }
 
-fn on_way_inward(puzzle: Puzzle, open: [Cell], spots: [Cell]) -> Deduction? {
+fn first_on_way_inward(puzzle: Puzzle, open: [Cell], spots: [Cell]) -> Deduction? {
   claim every bands: Bands {
     if is_answer(puzzle, bands) and covers_innermost(puzzle, spots, bands) {
       holds_in(result, bands)
@@ -340,13 +352,13 @@ fn on_way_inward(puzzle: Puzzle, open: [Cell], spots: [Cell]) -> Deduction? {
   }
 
   for sample in puzzle.samples {
-    if inward_from(puzzle, open, spots, sample) is some(deduction) { return deduction }
+    if try_on_way_inward(puzzle, open, spots, sample) is some(deduction) { return deduction }
   }
 
   none
 }
 
-fn inward_from(puzzle: Puzzle, open: [Cell], spots: [Cell], sample: Sample) -> Deduction? {
+fn try_on_way_inward(puzzle: Puzzle, open: [Cell], spots: [Cell], sample: Sample) -> Deduction? {
   claim every bands: Bands {
     if is_answer(puzzle, bands)
         and covers_innermost(puzzle, spots, bands)
@@ -379,7 +391,7 @@ fn in_reach_of_all(puzzle: Puzzle, cells: [Cell], ends: [Cell]) -> List<Cell> {
   cells.filter(cell => ends.all(end => end.steps_to(cell) <= puzzle.reach()))
 }
 
-fn area_needs_room(puzzle: Puzzle, open: [Cell], spots: [Cell]) -> Deduction? {
+fn try_area_needs_room(puzzle: Puzzle, open: [Cell], spots: [Cell]) -> Deduction? {
   claim every bands: Bands {
     if is_answer(puzzle, bands) and covers_innermost(puzzle, spots, bands) {
       holds_in(result, bands)

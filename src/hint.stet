@@ -107,11 +107,11 @@ fn explain(puzzle: Puzzle, deduction: Deduction, cell: Cell, spots: [Cell]) -> T
   claim never panics
 
   why = match deduction.reason {
-    :near_sample(sample) => near_sample(cell, sample)
-    :area_complete => area_complete(puzzle, cell)
-    :last_wall(sample) => last_wall(puzzle, cell, sample)
-    :on_way_inward(sample) => on_way_inward(puzzle, cell, sample, spots)
-    :area_needs_room => area_needs_room(puzzle, cell, spots)
+    :near_sample(sample) => explain_near_sample(cell, sample)
+    :area_complete => explain_area_complete(puzzle, cell)
+    :last_wall(sample) => explain_last_wall(puzzle, cell, sample)
+    :on_way_inward(sample) => explain_on_way_inward(puzzle, cell, sample, spots)
+    :area_needs_room => explain_area_needs_room(puzzle, cell, spots)
   }
 
   var text = "{cell.name()} is {deduction.mark.name}. {why}"
@@ -123,18 +123,18 @@ fn explain(puzzle: Puzzle, deduction: Deduction, cell: Cell, spots: [Cell]) -> T
   text
 }
 
-inline fn near_sample(cell: Cell, sample: Sample) -> Text {
+inline fn explain_near_sample(cell: Cell, sample: Sample) -> Text {
   "The nearest rock to {described(sample)} is {steps(sample.band)} away, and {cell.name()} is "
     + "only {steps(sample.cell.steps_to(cell))} away."
 }
 
-inline fn area_complete(puzzle: Puzzle, cell: Cell) -> Text {
+inline fn explain_area_complete(puzzle: Puzzle, cell: Cell) -> Text {
   "Each starred cell has only hollow within {steps(puzzle.reach())}, so it's in band "
     + "{puzzle.innermost}, and they make up its whole area of {puzzle.area}. Every hollow cell leads in "
     + "to that band within {steps(puzzle.reach())}, and {cell.name()} is too far from it."
 }
 
-inline fn last_wall(puzzle: Puzzle, cell: Cell, sample: Sample) -> Text {
+inline fn explain_last_wall(puzzle: Puzzle, cell: Cell, sample: Sample) -> Text {
   source = if puzzle.samples.has(sample) {
     "The {sample.band} at {sample.cell.name()}"
   } else {
@@ -149,7 +149,7 @@ spec fn are_ends(puzzle: Puzzle, sample: Sample, ends: [Cell]) -> Bool {
     and every end in ends { sample.band + distance(sample.cell, end) == puzzle.innermost }
 }
 
-fn on_way_inward(puzzle: Puzzle, cell: Cell, sample: Sample, ends: [Cell]) -> Text {
+fn explain_on_way_inward(puzzle: Puzzle, cell: Cell, sample: Sample, ends: [Cell]) -> Text {
   proved require are_ends(puzzle, sample, ends) and every end in ends { puzzle.grid.has(end) }
   proved require puzzle.grid.has(cell) and puzzle.grid.has(sample.cell) and sample.band >= 1
   claim never panics
@@ -167,7 +167,7 @@ fn on_way_inward(puzzle: Puzzle, cell: Cell, sample: Sample, ends: [Cell]) -> Te
     + "{one_of(ends)} (*), and {cell.name()} is too near {them} to be rock."
 }
 
-inline fn area_needs_room(puzzle: Puzzle, cell: Cell, spots: [Cell]) -> Text {
+inline fn explain_area_needs_room(puzzle: Puzzle, cell: Cell, spots: [Cell]) -> Text {
   left = deduce.spots_left_by_rock(puzzle, spots, cell)
   "{explain_spots(puzzle)} That leaves {spots.size.with_noun("spot", "spots")} (*) for it. Rock at "
     + "{cell.name()} would cut them to {left}, too few for its area of {puzzle.area}."
