@@ -6,7 +6,7 @@
 //
 // trial.stet is a quick copy of these deductions, so any change to what they force has to be made
 // there too. trial.tests compares the two.
-part progress, soundness
+part meanings, mentions, progress, soundness
 
 import ./grid { Cell, distance }
 import ./puzzle { Mark, Marks, Puzzle, Sample, is_answer, marks_agree }

@@ -23,12 +23,6 @@ spec fn covers_innermost(puzzle: Puzzle, spots: [Cell], bands: Bands) -> Bool {
   }) and spots.count(cell => bands.get(cell) == puzzle.innermost) == puzzle.area
 }
 
-spec fn is_surrounded(puzzle: Puzzle, marks: Marks, cell: Cell) -> Bool {
-  every near: Cell {
-    if distance(cell, near) < puzzle.innermost { marks.get(near) == :hollow }
-  }
-}
-
 // The found cells are in the innermost band, and if they're as many as its area, they're all of it.
 spec fn found_rightly(puzzle: Puzzle, marks: Marks, found: [Cell], bands: Bands) -> Bool {
   (every cell in found { bands.get(cell) == puzzle.innermost })
@@ -81,6 +75,18 @@ proof fn surrounded_is_innermost(puzzle: Puzzle, marks: Marks, bands: Bands) {
   claim every cell: Cell {
     if is_surrounded(puzzle, marks, cell) { bands.get(cell) == puzzle.innermost }
   }
+}
+
+proof fn surrounded_is_a_true_spot(puzzle: Puzzle, marks: Marks, bands: Bands) {
+  require fits(puzzle, marks, bands)
+  claim every cell: Cell {
+    if is_surrounded(puzzle, marks, cell) {
+      bands.get(cell) == puzzle.innermost and could_be_innermost(puzzle, marks, cell)
+    }
+  }
+
+  surrounded_is_innermost(puzzle, marks, bands)
+  bands_rise_slowly(bands)
 }
 
 // A part that's as large as the whole is all of it.
