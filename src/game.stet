@@ -70,10 +70,7 @@ pub fn Game.take_hint(edit self, extent: Extent) -> Hint? {
     @specimen.puzzle.grid.has(given.cell) and (old @marks).get(given.cell) != given.mark
   }
 
-  claim if result is some(given) {
-    @specimen.stone.bands.has(given.cell) == (given.mark == :hollow)
-  }
-
+  // Every mark is then right, including the hint's own.
   claim if result is some(given) {
     @marks.get(given.cell) == given.mark and marks_agree(@marks, @specimen.stone.bands)
   }

@@ -22,7 +22,8 @@ pub proof fn reason_is_on_the_grid(puzzle: Puzzle, marks: Marks, reason: Reason,
   prove every bands: Bands {
     if fits(puzzle, marks, bands) { samples_lead_to_spots(puzzle, marks) }
   } by {
-    each_sample_leads_to_a_spot(puzzle, marks, bands)
+    spots_cover_innermost(puzzle, marks, bands)
+    walk_inward(bands, puzzle.innermost, 1)
   }
 }
 
@@ -31,17 +32,5 @@ spec fn samples_lead_to_spots(puzzle: Puzzle, marks: Marks) -> Bool {
     puzzle.grid.has(sample.cell)
       and 1 <= sample.band <= puzzle.innermost
       and any end: Cell { is_end(puzzle, marks, sample, end) }
-  }
-}
-
-proof fn each_sample_leads_to_a_spot(puzzle: Puzzle, marks: Marks, bands: Bands) {
-  require fits(puzzle, marks, bands)
-  claim samples_lead_to_spots(puzzle, marks)
-
-  walk_inward(bands, puzzle.innermost, 1)
-  prove every cell: Cell {
-    if band_of(bands, cell) == puzzle.innermost { could_be_innermost(puzzle, marks, cell) }
-  } by {
-    bands_rise_slowly(bands)
   }
 }

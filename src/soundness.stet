@@ -64,17 +64,10 @@ proof fn hollow_leads_to_a_spot(puzzle: Puzzle, spots: [Cell], bands: Bands) {
 proof fn spots_cover_innermost(puzzle: Puzzle, marks: Marks, bands: Bands) {
   require fits(puzzle, marks, bands)
   claim every cell, band in bands {
-    if band == puzzle.innermost { is_spot(puzzle, marks, cell) }
+    if band == puzzle.innermost { could_be_innermost(puzzle, marks, cell) }
   }
 
   bands_rise_slowly(bands)
-}
-
-proof fn surrounded_is_innermost(puzzle: Puzzle, marks: Marks, bands: Bands) {
-  require fits(puzzle, marks, bands)
-  claim every cell: Cell {
-    if is_surrounded(puzzle, marks, cell) { bands.get(cell) == puzzle.innermost }
-  }
 }
 
 proof fn surrounded_is_a_true_spot(puzzle: Puzzle, marks: Marks, bands: Bands) {
@@ -85,7 +78,6 @@ proof fn surrounded_is_a_true_spot(puzzle: Puzzle, marks: Marks, bands: Bands) {
     }
   }
 
-  surrounded_is_innermost(puzzle, marks, bands)
   bands_rise_slowly(bands)
 }
 
@@ -114,7 +106,7 @@ proof fn surrounded_spots_are_found(puzzle: Puzzle, marks: Marks, spots: [Cell],
     bands,
   )
 
-  surrounded_is_innermost(puzzle, marks, bands)
+  surrounded_is_a_true_spot(puzzle, marks, bands)
   part_or_whole(
     spots,
     spot => is_surrounded(puzzle, marks, spot),
