@@ -147,8 +147,6 @@ proof fn spares_after_the_first(
   prove every at in 0..rest.size {
     can_settle(puzzle, marks, reasons.without(at + 1), cell)
       == can_settle(puzzle, later, rest.without(at), cell)
-  } by {
-    prove reasons.without(at + 1) == [first] + rest.without(at)
   }
 }
 

@@ -67,6 +67,7 @@ proof fn spots_cover_innermost(puzzle: Puzzle, marks: Marks, bands: Bands) {
     if band == puzzle.innermost { could_be_innermost(puzzle, marks, cell) }
   }
 
+  // So no sample or rock can be too near a cell of the innermost band.
   bands_rise_slowly(bands)
 }
 
