@@ -107,7 +107,7 @@ The program **checks each puzzle as it makes it**: the hollow has to be one piec
 lead inward, and the hints have to solve it. The proofs of one answer and of always having a hint rest
 on that check. If it couldn't make a good puzzle, it would crash and not give you a bad one.
 
-Everything else is **only tested**. That includes:
+These things are **only tested**:
 - The words of hints and nudges, and all that `why` prints. Tests read them back and check each
   statement against the grid.
 - That each option and command does what it says. Generated games on small stones are compared with a
